@@ -1,0 +1,22 @@
+# Notes
+
+## Open questions
+SPEC.md is a short brief. These are the choices that its owner might want to make differently.
+
+- **How many computers?** The user chooses, from 4 up. Three can't outvote one that lies.
+- **Where does the count wrap?** The user chooses, from 3 to 65,536 frames. A frame is a 16-bit
+  word, and the reset rule needs three different frames.
+- **What is "memory"?** All that a computer keeps between pulses. Its program, the number of frames
+  and the wiring that tells it who sent a message are fixed, and can't be corrupted.
+- **Is a corrupted computer faulty?** No. It still follows the rules, so it counts as healthy.
+  Corrupting it starts a new recovery, in which the other computers may reset too.
+
+## Rules that must always hold
+1. However their memory is scrambled, the healthy computers get back in step within a fixed number
+   of pulses, whatever the faulty computer sends.
+2. Once they're in step, they all show the same frame, advance by exactly one per pulse, and wrap
+   together.
+3. One faulty computer never knocks them out of step.
+4. Recovery trusts nothing that's saved: no value in any memory can stop it.
+5. A computer decides from its own memory and its messages alone. It never knows who is faulty.
+6. The timeline says "in step" only when they are, and will stay so until memory is corrupted again.
