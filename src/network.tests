@@ -1,0 +1,105 @@
+import random
+
+// Few values, so that scrambled words and lies often match each other and the real frames.
+fn small_word(edit rng: random.Rng, frames: FrameCount) -> Word { Word(rng.below(frames + 1)) }
+
+fn small_vote(edit rng: random.Rng, frames: FrameCount) -> Word? {
+  if rng.below(8) == 0 { none } else { small_word(edit rng, frames) }
+}
+
+fn small_memory(edit rng: random.Rng, frames: FrameCount, computers: Size) -> Memory {
+  frame = small_word(edit rng, frames)
+  heard = List.filled_by(computers, _ => small_vote(edit rng, frames))
+  Memory { frame, heard, verdict: small_vote(edit rng, frames) }
+}
+
+fn Network.pulse_with_lies(edit self, edit rng: random.Rng) {
+  forged: List<Message?> = List.filled_by(@size(), _ => {
+    if rng.below(8) == 0 { none } else { small_memory(edit rng, @frames, @size()).message() }
+  })
+
+  @pulse(forged)
+}
+
+fn Network.healthy_frames(self) -> List<Int> {
+  var frames = List<Int>()
+  for index, memory in @memories {
+    if @is_healthy(index) { frames.push(memory.frame) }
+  }
+
+  frames
+}
+
+// Four computers that have been counting, and are at frame 6 of 10. The last is faulty.
+fn counting() -> Network {
+  Network(10, 3, List.filled(4, Memory { frame: 6, heard: [5, 5, 5, 5], verdict: 4 }))
+}
+
+const silence: List<Message?> = [none, none, none, none]
+
+test "computers in step count and wrap together without the faulty one" {
+  var network = counting()
+  for frame in [7, 8, 9, 0, 1, 2] {
+    network.pulse(silence)
+    expect network.is_in_step() and network.healthy_frames() == [frame, frame, frame]
+  }
+}
+
+test "equal frames aren't in step if a reset is on its way" {
+  var network = Network(10, 3, List.filled(4, Memory { frame: 6, heard: [2, 2, 2, 2], verdict: 1 }))
+  for frame in [4, 0, 0] {
+    expect not network.is_in_step()
+    network.pulse(silence)
+    expect network.healthy_frames() == [frame, frame, frame]
+  }
+
+  network.pulse(silence)
+  expect network.is_in_step()
+}
+
+test "only a healthy computer's memory matters" (memory: Memory) {
+  var network = counting()
+  network.corrupt(3, memory)
+  expect network.is_in_step()
+
+  network.corrupt(1, Memory { ..memory, frame: 7 })
+  expect not network.is_in_step()
+}
+
+// The spec's words, with nothing but the frames that an observer sees.
+fn expect_counting(before: Network, after: Network) {
+  frame = before.healthy_frames()[0]
+  expect before.healthy_frames().all(other => other == frame)
+  expect after.healthy_frames().all(other => other == (frame + 1) % before.frames)
+}
+
+test "scrambled computers recover and then keep counting, while one of them lies" {
+  var rng = random.new(1)
+  computers = each(4, 5, 7)
+  frames: FrameCount = each(3, 4, 5, 10)
+  for _ in 0..200 {
+    faulty = Size.of(rng.between(-1, computers - 1))
+    memories = List.filled_by(computers, _ => small_memory(edit rng, frames, computers))
+    var network = Network(frames, faulty, memories)
+    for pulse in 0..24 {
+      before = copy network
+      network.pulse_with_lies(edit rng)
+      if pulse >= 9 or before.is_in_step() {
+        expect before.is_in_step() and network.is_in_step()
+        expect_counting(before, network)
+      }
+    }
+  }
+}
+
+test "any bits in memory and in messages are survived" (
+  frames: FrameCount,
+  memories: [Memory; 4],
+  forged: [[Message?; 4]; 10],
+) {
+  var network = Network(frames, 0, copy memories[..])
+  for messages in forged[..9] { network.pulse(messages) }
+  before = copy network
+  network.pulse(forged[9])
+  expect_counting(before, network)
+}
