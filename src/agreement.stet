@@ -4,6 +4,7 @@
 // echoes the proposals that it heard, which exposes a computer that told its peers different
 // things. The two rounds of neighboring agreements share a message, so an agreement ends on every
 // pulse and nobody has to remember which round it is.
+part proofs/agreement
 
 // A frame number as it's stored or sent. Corrupt memory and lies may hold any 16 bits.
 pub type Word = u16
@@ -36,7 +37,7 @@ fn majority(votes: [Word?]) -> Word? {
 // What each computer proposes on this pulse. An inbox has a slot for each computer, even its owner.
 pub fn proposals(inbox: [Message?]) -> List<Word?> { inbox.map(message => message?.proposal) }
 
-fn echo_of(message: Message?, proposer: Int) -> Word? {
+pub fn echo_of(message: Message?, proposer: Int) -> Word? {
   received = try message
   try received.echoes.get(proposer)
 }
@@ -51,7 +52,10 @@ fn echoes_of(inbox: [Message?], proposer: Size) -> List<Word?> {
   })
 }
 
-// Ends the agreement that began a pulse ago. It's none if no frame had a majority.
-pub fn verdict(inbox: [Message?]) -> Word? {
-  majority(List.filled_by(inbox.size, proposer => majority(echoes_of(inbox, proposer))))
+// What each computer proposed a pulse ago, going by most of the others.
+fn recovered_proposals(inbox: [Message?]) -> List<Word?> {
+  List.filled_by(inbox.size, proposer => majority(echoes_of(inbox, proposer)))
 }
+
+// Ends the agreement that began a pulse ago. It's none if no frame had a majority.
+pub fn verdict(inbox: [Message?]) -> Word? { majority(recovered_proposals(inbox)) }

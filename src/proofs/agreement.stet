@@ -1,0 +1,80 @@
+// Why one faulty computer can neither split a verdict nor overturn a unanimous one.
+part of agreement
+
+// Every healthy sender echoes `proposal` for this proposer.
+pub spec fn is_echoed(inbox: [Message?], faulty: Size?, proposer: Size, proposal: Word?) -> Bool {
+  every sender in 0..inbox.size {
+    faulty == sender or echo_of(inbox[sender], proposer) == proposal
+  }
+}
+
+// Two computers reach the same verdict, whatever the faulty one sent to each on either pulse.
+pub proof fn verdicts_match(
+  ours: [Message?],
+  theirs: [Message?],
+  faulty: Size?,
+  proposed: [Word?],
+) {
+  require 4 <= ours.size, theirs.size == ours.size, proposed.size == ours.size
+  require every sender in 0..ours.size { faulty == sender or ours[sender] == theirs[sender] }
+  require every proposer in 0..ours.size {
+    faulty == proposer or is_echoed(ours, faulty, proposer, proposed[proposer])
+  }
+
+  claim verdict(ours) == verdict(theirs)
+
+  prove every proposer in 0..ours.size {
+    majority(echoes_of(ours, proposer)) == majority(echoes_of(theirs, proposer))
+  } by {
+    if faulty == proposer {
+      prove echoes_of(ours, proposer) == echoes_of(theirs, proposer)
+    } else {
+      healthy_proposal_is_recovered(ours, faulty, proposer, proposed[proposer])
+      healthy_proposal_is_recovered(theirs, faulty, proposer, proposed[proposer])
+    }
+  }
+}
+
+// If the healthy computers all proposed one frame, that's the verdict.
+pub proof fn unanimous_frame_wins(inbox: [Message?], faulty: Size?, frame: Word) {
+  require 4 <= inbox.size
+  require every proposer in 0..inbox.size {
+    faulty == proposer or is_echoed(inbox, faulty, proposer, frame)
+  }
+
+  claim verdict(inbox) == frame
+
+  prove every proposer in 0..inbox.size {
+    faulty == proposer or majority(echoes_of(inbox, proposer)) == frame
+  } by {
+    if faulty != proposer {
+      healthy_proposal_is_recovered(inbox, faulty, proposer, frame)
+    }
+  }
+
+  one_vote_is_outvoted(recovered_proposals(inbox), faulty else 0, frame)
+}
+
+proof fn healthy_proposal_is_recovered(
+  inbox: [Message?],
+  faulty: Size?,
+  proposer: Size,
+  proposal: Word?,
+) {
+  require 4 <= inbox.size, proposer < inbox.size, is_echoed(inbox, faulty, proposer, proposal)
+
+  claim majority(echoes_of(inbox, proposer)) == proposal
+
+  liar = faulty else 0
+  one_vote_is_outvoted(
+    echoes_of(inbox, proposer),
+    if liar < proposer { liar } else { liar - 1 },
+    proposal,
+  )
+}
+
+proof fn one_vote_is_outvoted(votes: [Word?], odd: Int, common: Word?) {
+  require 3 <= votes.size, every at, vote in votes { at == odd or vote == common }
+
+  claim majority(votes) == common
+}
