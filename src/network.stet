@@ -5,6 +5,8 @@
 import ./agreement { Message, Word }
 import ./computer { FrameCount, Memory }
 
+part proofs/pulse
+
 pub type Network {
   pub readonly frames: FrameCount,
   pub readonly faulty: Size?,
@@ -31,14 +33,38 @@ fn inbox(memories: [Memory], faulty: Size?, forged: Message?) -> List<Message?> 
   })
 }
 
-// Runs one pulse. Each computer gets its item of `forged` in place of the faulty computer's
-// message.
+fn after_pulse(
+  memories: [Memory],
+  faulty: Size?,
+  forged: [Message?],
+  frames: FrameCount,
+) -> List<Memory> {
+  require memories.size >= 4, forged.size == memories.size
+  claim is_pulse(memories, result, faulty, frames)
+
+  after = List.filled_by(memories.size, receiver => {
+    memories[receiver].after_pulse(inbox(memories, faulty, forged[receiver]), frames)
+  })
+
+  proof exchange_is_pulse(memories, after, faulty, forged, frames)
+  after
+}
+
+// Runs one pulse. Each computer gets its item of `forged` in place of the faulty one's message.
 pub fn Network.pulse(edit self, forged: [Message?]) {
   require forged.size == @memories.size
 
-  @memories = List.filled_by(@memories.size, receiver => {
-    @memories[receiver].after_pulse(inbox(@memories, @faulty, forged[receiver]), @frames)
-  })
+  // Whatever is forged, computers that are in step stay so, and each advances by exactly one.
+  claim if (old self).is_in_step() {
+    @is_in_step() and every index in 0..@memories.size {
+      not @is_healthy(index)
+        or @memories[index].frame == ((old @memories)[index].frame + 1) % @frames
+    }
+  }
+
+  claim @frames == old @frames and @faulty == old @faulty and @memories.size == old @memories.size
+
+  @memories = after_pulse(@memories, @faulty, forged, @frames)
 }
 
 // Overwrites a computer's memory, as radiation would.
@@ -51,6 +77,17 @@ pub fn Network.corrupt(edit self, index: Size, take memory: Memory) {
 // Whether recovery has finished. Equal frames aren't enough, since the agreement that's under way
 // could still reset them. This is an observer's view, which no computer has.
 pub fn Network.is_in_step(self) -> Bool {
+  claim result == are_in_step(@memories, @faulty, @frames)
+
+  // When they're in step, no two healthy computers show different frames.
+  claim if result {
+    every a in 0..@memories.size {
+      every b in 0..@memories.size {
+        if @is_healthy(a) and @is_healthy(b) { @memories[a].frame == @memories[b].frame }
+      }
+    }
+  }
+
   first = if @is_healthy(0) { 0 } else { 1 }
   some(some(last_frame)) = @memories[first].heard.get(first) else return false
   last_frame < @frames and every index, memory in @memories {

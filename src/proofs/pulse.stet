@@ -1,0 +1,115 @@
+// What one pulse does to the healthy computers, whatever the faulty one sends.
+part of network
+
+// The index of one healthy computer, for the others to be compared with.
+spec fn witness(faulty: Size?) -> Int {
+  if faulty == 0 { 1 } else { 0 }
+}
+
+spec fn heard_from(memory: Memory, sender: Int) -> Word? {
+  if 0 <= sender < memory.heard.size { memory.heard[sender] } else { none }
+}
+
+// The healthy computers have the same record of what each of them proposed.
+spec fn have_heard_alike(memories: [Memory], faulty: Size?) -> Bool {
+  require memories.size >= 4
+
+  every index in 0..memories.size {
+    every sender in 0..memories.size {
+      faulty == index
+        or faulty == sender
+        or heard_from(memories[index], sender) == heard_from(memories[witness(faulty)], sender)
+    }
+  }
+}
+
+// Every healthy computer heard every healthy one propose this frame.
+spec fn have_all_heard(memories: [Memory], faulty: Size?, frame: Word) -> Bool {
+  every index in 0..memories.size {
+    every sender in 0..memories.size {
+      faulty == index or faulty == sender or heard_from(memories[index], sender) == frame
+    }
+  }
+}
+
+spec fn have_verdict(memories: [Memory], faulty: Size?, verdict: Word?) -> Bool {
+  every index in 0..memories.size { faulty == index or memories[index].verdict == verdict }
+}
+
+spec fn have_frame(memories: [Memory], faulty: Size?, frame: Word) -> Bool {
+  every index in 0..memories.size { faulty == index or memories[index].frame == frame }
+}
+
+spec fn are_in_step(memories: [Memory], faulty: Size?, frames: FrameCount) -> Bool {
+  require memories.size >= 4
+
+  heard_from(memories[witness(faulty)], witness(faulty)) is some(last_frame)
+    and last_frame < frames
+    and have_all_heard(memories, faulty, last_frame)
+    and have_frame(memories, faulty, computer.frame_after(last_frame, frames))
+    and every index in 0..memories.size {
+      faulty == index or computer.follows(memories[index].verdict, last_frame, frames)
+    }
+}
+
+// All that the other proofs need to know about a pulse. It doesn't mention the forged messages.
+spec fn is_pulse(before: [Memory], after: [Memory], faulty: Size?, frames: FrameCount) -> Bool {
+  4 <= before.size
+    and after.size == before.size
+    and (every index in 0..before.size {
+      faulty == index
+        or after[index].frame == computer.next_frame(
+          before[index].frame,
+          before[index].verdict,
+          after[index].verdict,
+          frames,
+        )
+    })
+    and (every index in 0..before.size {
+      every sender in 0..before.size {
+        faulty == index
+          or faulty == sender
+          or heard_from(after[index], sender) == before[sender].frame
+      }
+    })
+    and (if have_heard_alike(before, faulty) {
+      have_verdict(after, faulty, after[witness(faulty)].verdict)
+    })
+    and (if heard_from(before[witness(faulty)], witness(faulty)) is some(frame)
+        and have_all_heard(before, faulty, frame) {
+          have_verdict(after, faulty, frame)
+        })
+}
+
+proof fn exchange_is_pulse(
+  before: [Memory],
+  after: [Memory],
+  faulty: Size?,
+  forged: [Message?],
+  frames: FrameCount,
+) {
+  require 4 <= before.size, after.size == before.size, forged.size == before.size
+  require every index in 0..before.size {
+    after[index] == before[index].after_pulse(inbox(before, faulty, forged[index]), frames)
+  }
+
+  claim is_pulse(before, after, faulty, frames)
+
+  first = witness(faulty)
+  if have_heard_alike(before, faulty) {
+    prove every index in 0..before.size { after[index].verdict == after[first].verdict } by {
+      agreement.verdicts_match(
+        inbox(before, faulty, forged[index]),
+        inbox(before, faulty, forged[first]),
+        faulty,
+        range_list(0, before.size).map(sender => heard_from(before[first], sender)),
+      )
+    }
+  }
+
+  if heard_from(before[first], first) is some(frame) and have_all_heard(before, faulty, frame) {
+    prove every index in 0..before.size { after[index].verdict == frame } by {
+      agreement.unanimous_frame_wins(inbox(before, faulty, forged[index]), faulty, frame)
+    }
+  }
+}
