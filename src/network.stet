@@ -5,21 +5,35 @@
 import ./agreement { Message, Word }
 import ./computer { FrameCount, Memory }
 
-part proofs/pulse
+part proofs/pulse, proofs/recovery
+
+// The most pulses that a recovery can take.
+pub const recovery_pulses = 9
 
 pub type Network {
   pub readonly frames: FrameCount,
   pub readonly faulty: Size?,
   pub readonly memories: List<Memory>,
+  // Pulses since the start, or since a healthy computer was last corrupted. No computer sees this.
+  pub readonly quiet_pulses: Int,
 }
   claim @memories.size >= 4
   claim if @faulty is some(faulty) { faulty < @memories.size }
+  claim @quiet_pulses >= 0 and has_progressed(@memories, @faulty, @frames, @quiet_pulses)
+
+// Whatever their memory held, and whatever was forged since, the healthy computers recover in time.
+pub proof fn recovers(network: Network) {
+  claim if network.quiet_pulses >= recovery_pulses { network.is_in_step() }
+}
 
 pub fn Network.new(frames: FrameCount, faulty: Size?, take memories: List<Memory>) -> Network {
   require memories.size >= 4
   require (faulty else 0) < memories.size
 
-  Network { frames, faulty, memories }
+  claim result.frames == frames and result.faulty == faulty and result.memories == old memories
+  claim result.quiet_pulses == 0
+
+  Network { frames, faulty, memories, quiet_pulses: 0 }
 }
 
 pub fn Network.size(self) -> Size { @memories.size }
@@ -62,16 +76,25 @@ pub fn Network.pulse(edit self, forged: [Message?]) {
     }
   }
 
+  claim @quiet_pulses == old @quiet_pulses + 1
   claim @frames == old @frames and @faulty == old @faulty and @memories.size == old @memories.size
 
-  @memories = after_pulse(@memories, @faulty, forged, @frames)
+  after = after_pulse(@memories, @faulty, forged, @frames)
+  proof pulse_makes_progress(@memories, after, @faulty, @frames, @quiet_pulses)
+  @memories = after
+  @quiet_pulses += 1
 }
 
 // Overwrites a computer's memory, as radiation would.
 pub fn Network.corrupt(edit self, index: Size, take memory: Memory) {
   require index < @memories.size
 
+  // Any memory at all may be stored, and only a healthy computer's starts a new recovery.
+  claim @memories == (old @memories).with_item_at(index, old memory)
+  claim @quiet_pulses == if @is_healthy(index) { 0 } else { old @quiet_pulses }
+
   @memories[index] = memory
+  if @faulty != index { @quiet_pulses = 0 }
 }
 
 // Whether recovery has finished. Equal frames aren't enough, since the agreement that's under way
