@@ -1,7 +1,7 @@
 // Runs a simulated flight, and writes its timeline as it goes.
 import random
-import ./agreement { Message }
 import ./computer { FrameCount, Memory }
+import ./faults { Fault, Saboteur }
 import ./network { Network }
 import ./noise { Noise }
 import ./timeline
@@ -9,21 +9,31 @@ import ./timeline
 // Three computers can't outvote one that lies.
 pub type ComputerCount = Int where it >= 4
 
-pub data Plan { computers: ComputerCount, frames: FrameCount, pulses: Size, seed: Int }
+pub data Plan {
+  computers: ComputerCount,
+  frames: FrameCount,
+  pulses: Size,
+  seed: Int,
+  faulty: Size?,
+  fault: Fault,
+}
 
 pub fn fly<E>(plan: Plan, write: fn([u8]) fails E) {
   var radiation = Noise(random.stream(plan.seed, 0), plan.frames, plan.computers)
   var memories = List<Memory>()
   for _ in 0..plan.computers { memories.push(radiation.memory()) }
 
-  var network = Network(plan.frames, none, memories)
-  write(timeline.heading(network))
+  var network = Network(plan.frames, plan.faulty, memories)
+  lies = Noise(random.stream(plan.seed, 1), plan.frames, plan.computers)
+  var saboteur = Saboteur(plan.fault, lies, network.size())
+
+  write(timeline.heading(network, plan.fault))
   write(timeline.start_row(network))
   for pulse in 1..=plan.pulses {
     before = copy network
-    forged: List<Message?> = List.filled(plan.computers, none)
-    network.pulse(forged)
-    write(timeline.pulse_row(pulse, before, network))
+    saboteur.forge(network)
+    network.pulse(saboteur.delivered)
+    write(timeline.pulse_row(pulse, before, saboteur.delivered, network))
   }
 
   write(timeline.ending(network))

@@ -46,3 +46,60 @@ test "a network that the rules don't cover is refused" with scenarios {
     expect run_command("--frames 65537") == refusal("--frames must be 3 to 65536")
   })
 }
+
+test "the faulty computer has to exist" with scenarios {
+  with_tool(() => {
+    expect run_command("--faulty 0") == refusal("--faulty isn't one of the computers")
+    expect run_command("--faulty 5") == refusal("--faulty isn't one of the computers")
+    expect run_command("--fault lie") == refusal("--fault needs --faulty")
+  })
+}
+
+data Row { pulse: Int, frames: List<Int>, status: Text }
+
+fn number(text: Str) -> Int { text.trim().to_int() else panic("not a number: {text}") }
+
+fn rows(timeline: Str) -> List<Row> {
+  timeline.lines().filter(line => line.contains("|"))[1..].map(line => {
+    columns = line.split('|').list()
+    frames = columns[1].words().map(word => number(word))
+    Row { pulse: number(columns[0]), frames, status: columns[columns.size - 1].trim() }
+  })
+}
+
+// Checks the spec's promises against the printed timeline alone.
+fn expect_recovery(timeline: Str, frames: Int) {
+  var upset = 0, expected: Int? = none
+  for row in rows(timeline) {
+    if row.status.starts_with("scrambled") {
+      (upset, expected) = (row.pulse, none)
+      continue
+    }
+
+    is_in_step = row.status.lower_ascii().starts_with("in step")
+    expect is_in_step or (row.pulse < upset + 9 and expected is none)
+    if is_in_step {
+      frame = expected else row.frames[0]
+      expect row.frames.all(other => other == frame)
+      expected = (frame + 1) % frames
+    }
+  }
+}
+
+type Few = Int where 4 <= it <= 7
+
+test "the timeline shows a lasting recovery under every fault" (
+  computers: Few,
+  frames: FrameCount,
+  faulty: u8,
+  fault: Fault,
+  seed: u32,
+) with scenarios {
+  options = "--computers {computers} --frames {frames} --pulses 30 --seed {seed}"
+  with_tool(() => {
+    result = run_command("{options} --faulty {1 + Int(faulty) % computers} --fault {fault.name}")
+    expect result.exit_code == 0 and rows(result.stdout).size == 31
+    expect rows(result.stdout).all(row => row.frames.size == computers - 1)
+    expect_recovery(result.stdout, frames)
+  })
+}

@@ -9,12 +9,14 @@ pub fn Noise.new(rng: random.Rng, frames: FrameCount, computers: Int) -> Noise {
   Noise { rng, frames, computers }
 }
 
-pub fn Noise.one_in(edit self, odds: Int) -> Bool { @rng.below(odds) == 0 }
+pub fn Noise.below(edit self, limit: Int) -> Int { @rng.below(limit) }
+
+pub fn Noise.one_in(edit self, odds: Int) -> Bool { @below(odds) == 0 }
 
 // Most words are real frames, since those are the ones that can mislead.
 pub fn Noise.word(edit self) -> Word {
   limit = if @one_in(4) { 65_536 } else { @frames }
-  Word(@rng.below(limit))
+  Word(@below(limit))
 }
 
 pub fn Noise.word_or_none(edit self) -> Word? {

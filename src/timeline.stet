@@ -1,12 +1,16 @@
 // The timeline's text, a line at a time. Computers are numbered from 1 here, and from 0 in the
 // code.
+import ./agreement { Message }
 import ./computer
+import ./faults { Fault }
 import ./network { Network, recovery_pulses }
 
-// Room for a space and the largest word.
-const cell_width = 6
+// Room for the largest word or the longest heading, and a space before it.
+fn cell_width(network: Network) -> Int { max(" 65535".size, " to#{network.size()}".size) }
 
-fn cells(texts: [Text]) -> Text { texts.map(text => text.pad_start(cell_width)).join("") }
+fn cells(network: Network, texts: [Text]) -> Text {
+  texts.map(text => text.pad_start(cell_width(network))).join("")
+}
 
 fn healthy(network: Network) -> List<Int> {
   List.filled_by(network.size(), index => index).filter(index => network.is_healthy(index))
@@ -14,18 +18,33 @@ fn healthy(network: Network) -> List<Int> {
 
 fn name(index: Int) -> Text { "#{index + 1}" }
 
-fn line(pulse: Str, frames: Str, verdict: Str, status: Str) -> Text {
-  "{pulse.pad_start(5)} |{frames} | {verdict.pad_start(7)} | {status}\n"
+// `sent` is the column of what the faulty computer proposed to each of the others, if there is one.
+fn line(network: Network, pulse: Str, frames: Str, sent: Str, verdict: Str, status: Str) -> Text {
+  width = cell_width(network) * healthy(network).size
+  sent_column = if network.faulty is none { "" } else { "{sent.pad_start(width)} |" }
+  "{pulse.pad_start(5)} |{frames} |{sent_column} {verdict.pad_start(7)} | {status}\n"
 }
 
-pub fn heading(network: Network) -> Text {
-  "{network.size()} computers count from 0 to {network.frames - 1}.\n\n"
-    + line("pulse", cells(healthy(network).map(name)), "verdict", "status")
+table describe(fault: Fault) -> Str {
+  :lie    => "lies"
+  :mirror => "sends each peer's message back to it"
+  :repeat => "repeats old messages"
+  :vanish => "loses messages"
+  :mixed  => "lies, repeats and loses messages"
 }
 
-fn row(pulse: Int, network: Network, status: Str) -> Text {
+pub fn heading(network: Network, fault: Fault) -> Text {
+  var text = "{network.size()} computers count from 0 to {network.frames - 1}."
+  if network.faulty is some(faulty) { text += " {name(faulty)} {describe(fault)}." }
+
+  names = cells(network, healthy(network).map(name))
+  recipients = cells(network, healthy(network).map(index => "to{name(index)}"))
+  "{text}\n\n" + line(network, "pulse", names, recipients, "verdict", "status")
+}
+
+fn row(pulse: Int, network: Network, sent: Str, status: Str) -> Text {
   frames = healthy(network).map(index => "{network.memories[index].frame}")
-  line("{pulse}", cells(frames), verdict(network), status)
+  line(network, "{pulse}", cells(network, frames), sent, verdict(network), status)
 }
 
 fn verdict(network: Network) -> Text {
@@ -34,10 +53,14 @@ fn verdict(network: Network) -> Text {
   if verdicts[0] is some(frame) { "{frame}" } else { "none" }
 }
 
-pub fn start_row(network: Network) -> Text { row(0, network, "scrambled") }
+pub fn start_row(network: Network) -> Text { row(0, network, "", "scrambled") }
 
-pub fn pulse_row(pulse: Int, before: Network, after: Network) -> Text {
-  row(pulse, after, status(before, after))
+pub fn pulse_row(pulse: Int, before: Network, forged: [Message?], after: Network) -> Text {
+  sent = healthy(after).map(index => {
+    if forged[index] is some(message) { "{message.proposal}" } else { "lost" }
+  })
+
+  row(pulse, after, cells(after, sent), status(before, after))
 }
 
 fn status(before: Network, after: Network) -> Text {

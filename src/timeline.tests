@@ -1,7 +1,6 @@
-import ./agreement
 import ./computer { Memory }
 
-const silence: List<agreement.Message?> = [none, none, none, none]
+const silence: List<Message?> = [none, none, none, none]
 
 fn counting() -> Network {
   Network(10, none, List.filled(4, Memory { frame: 6, heard: [5, 5, 5, 5], verdict: 4 }))
@@ -10,7 +9,7 @@ fn counting() -> Network {
 fn next_row(before: Network) -> Text {
   var after = copy before
   after.pulse(silence)
-  pulse_row(1, before, after)
+  pulse_row(1, before, silence, after)
 }
 
 test "a wrap isn't shown as a reset" {
@@ -26,6 +25,21 @@ test "a row names the computers that reset" {
 
   expect next_row(network) == "    1 |     7     0     0     7 |       5 | #2 #3 reset\n"
   expect start_row(network) == "    0 |     6     6     6     6 |   split | scrambled\n"
+}
+
+test "a row shows what the faulty computer sent to each peer, in place of its frame" {
+  before = Network(10, 1, counting().memories)
+  lie = Message { proposal: 65_535, echoes: [] }
+  forged: List<Message?> = [lie, lie, none, Message { ..lie, proposal: 3 }]
+  var after = copy before
+  after.pulse(forged)
+  expect heading(before, :lie) + pulse_row(1, before, forged, after) == """
+    4 computers count from 0 to 9. #2 lies.
+
+    pulse |    #1    #3    #4 |  to#1  to#3  to#4 | verdict | status
+        1 |     7     7     7 | 65535  lost     3 |       5 | in step
+
+    """
 }
 
 test "the ending says how long an unfinished recovery may take" {

@@ -1,0 +1,54 @@
+// What the faulty computer's links deliver. The proofs cover any behavior at all, so these only
+// decide what a flight gets to show.
+import ./agreement { Message }
+import ./network { Network }
+import ./noise { Noise }
+
+pub type Fault =
+  | lie     // Each peer gets different made-up numbers.
+  | mirror  // Each peer gets its own message back, so it seems to have an ally.
+  | repeat  // A link mostly delivers its last message again, in place of the new one.
+  | vanish  // Half of the messages are lost.
+  | mixed   // Each link does any of those, on each pulse.
+
+const simple_faults: List<Fault> = [:lie, :mirror, :repeat, :vanish]
+
+pub type Saboteur {
+  fault: Fault,
+  noise: Noise,
+  pub readonly delivered: List<Message?>,  // What each computer last got from the faulty one.
+}
+
+pub fn Saboteur.new(fault: Fault, noise: Noise, computers: Size) -> Saboteur {
+  Saboteur { fault, noise, delivered: List.filled(computers, none) }
+}
+
+// Sets `delivered` for the network's next pulse.
+pub fn Saboteur.forge(edit self, network: Network) {
+  faulty = network.faulty else return
+  honest = network.memories[faulty].message()
+  for receiver in 0..network.size() {
+    // The fault is in the links, so the faulty computer still hears itself.
+    @delivered[receiver] = if receiver == faulty {
+      honest
+    } else {
+      @tamper(@fault, honest, network, receiver)
+    }
+  }
+}
+
+fn Saboteur.tamper(
+  edit self,
+  fault: Fault,
+  take honest: Message,
+  network: Network,
+  receiver: Size,
+) -> Message? {
+  match fault {
+    :lie => @noise.memory().message()
+    :mirror => network.memories[receiver].message()
+    :repeat => if @noise.one_in(4) { honest } else { @delivered[receiver] else honest }
+    :vanish => if @noise.one_in(2) { none } else { honest }
+    :mixed => @tamper(simple_faults[@noise.below(simple_faults.size)], honest, network, receiver)
+  }
+}

@@ -1,0 +1,58 @@
+import random
+import ./computer { Memory }
+
+// The messages that reach the first three computers, while the faulty fourth counts from 100.
+fn deliveries(fault: Fault) -> List<List<Message?>> {
+  memories = List.filled_by(4, index => Memory { frame: u16(index), heard: [], verdict: none })
+  var network = Network(1000, 3, memories), pulses = List<List<Message?>>()
+  var saboteur = Saboteur(fault, Noise(random.new(1), 1000, 4), 4)
+  for pulse in 0..40 {
+    network.corrupt(3, Memory { frame: u16(100 + pulse), heard: [], verdict: none })
+    saboteur.forge(network)
+    pulses.push(saboteur.delivered[..3])
+  }
+
+  pulses
+}
+
+fn proposals(fault: Fault) -> List<List<u16?>> {
+  deliveries(fault).map(messages => agreement.proposals(messages))
+}
+
+test "a liar tells its peers different things, in both rounds" {
+  for messages in deliveries(:lie) {
+    [some(first), some(second), _] = messages else panic("a lie went missing")
+    expect first.proposal != second.proposal and first.echoes != second.echoes
+  }
+}
+
+test "a mirror tells each peer its own frame" {
+  for sent in proposals(:mirror) { expect sent == [0, 1, 2] }
+}
+
+test "a repeating link delivers the new message or its last one" {
+  sent = proposals(:repeat).map(frames => frames[0])
+  for pulse in 1..sent.size {
+    expect sent[pulse] == u16(100 + pulse) or sent[pulse] == sent[pulse - 1]
+  }
+
+  expect 2 < Set.of(sent).size < 20
+}
+
+test "a vanishing message reaches some peers unchanged, and not others" {
+  sent = proposals(:vanish)
+  for pulse, frames in sent {
+    expect frames.all(frame => frame is none or frame == u16(100 + pulse))
+  }
+
+  expect sent.any(frames => frames[0] is none and frames[1] is not none)
+}
+
+test "a mixed fault does all of those" {
+  sent = deliveries(:mixed).map(messages => messages[0])
+  expect sent.has(none) and sent.has(Message { proposal: 0, echoes: [] })
+  expect sent.any(message => message is some(lie) and not lie.echoes.is_empty())
+  expect any pulse in 1..sent.size {
+    sent[pulse] is some(stale) and stale.proposal >= 100 and sent[pulse - 1] == stale
+  }
+}
