@@ -1,7 +1,7 @@
 // A corruption of memory, as the user writes it: PULSE:WHO[.PART][=VALUE].
 import ./agreement { Word }
 import ./computer { Memory }
-import ./network { Network }
+import ./network { Network, index_of }
 import ./noise { Noise }
 
 type Victim = all | one(Size)
@@ -41,8 +41,7 @@ pub fn parse(text: Str, computers: Int) -> Corruption {
 
 fn parse_computer(text: Str, computers: Int) -> Size {
   number = text.parse_digits(10) else fail Problem.bad_computer
-  if not (1 <= number <= computers) { fail Problem.bad_computer }
-  Size.of(number - 1) else fail Problem.bad_computer
+  index_of(number, computers) else fail Problem.bad_computer
 }
 
 fn parse_part(text: Str, computers: Int) -> Part {

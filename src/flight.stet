@@ -1,6 +1,7 @@
 // Runs a simulated flight, and writes its timeline as it goes.
 import random
 import ./computer { FrameCount, Memory }
+import ./corruption { Corruption }
 import ./faults { Fault, Saboteur }
 import ./network { Network }
 import ./noise { Noise }
@@ -12,10 +13,11 @@ pub type ComputerCount = Int where it >= 4
 pub data Plan {
   computers: ComputerCount,
   frames: FrameCount,
-  pulses: Size,
+  pulses: Int,
   seed: Int,
   faulty: Size?,
   fault: Fault,
+  corruptions: List<Corruption>,
 }
 
 pub fn fly<E>(plan: Plan, write: fn([u8]) fails E) {
@@ -29,11 +31,19 @@ pub fn fly<E>(plan: Plan, write: fn([u8]) fails E) {
 
   write(timeline.heading(network, plan.fault))
   write(timeline.start_row(network))
-  for pulse in 1..=plan.pulses {
-    before = copy network
-    saboteur.forge(network)
-    network.pulse(saboteur.delivered)
-    write(timeline.pulse_row(pulse, before, saboteur.delivered, network))
+  schedule = plan.corruptions.group_by(due => Int(due.pulse))
+  for pulse in 0..=plan.pulses {
+    if pulse > 0 {
+      before = copy network
+      saboteur.forge(network)
+      network.pulse(saboteur.delivered)
+      write(timeline.pulse_row(pulse, before, saboteur.delivered, network))
+    }
+
+    if schedule.get(pulse) is some(strikes) {
+      for due in strikes { due.strike(edit network, edit radiation) }
+      write(timeline.corruption_row(pulse, network, strikes.map(due => due.target)))
+    }
   }
 
   write(timeline.ending(network))

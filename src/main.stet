@@ -2,37 +2,64 @@
 import cli
 import io
 import ./computer { FrameCount }
+import ./corruption { Corruption }
 import ./faults { Fault }
 import ./flight { ComputerCount, Plan }
+import ./network
+
+// By default, a flight lasts long enough to show the slowest recovery and a little counting.
+const closing_pulses = network.recovery_pulses + 3
 
 // Shows flight computers recovering a common frame number from scrambled memory.
+//
+// A corruption is PULSE:WHO[.PART][=VALUE], as in 5:all or 5:2.frame=7. WHO is a computer's number
+// or all. PART is frame, verdict, heard, or heardN for what it heard from computer N. VALUE is 0 to
+// 65535 or none. With no PART it strikes every part, and with no VALUE it writes noise.
 data Options {
+  corrupt: List<Text>,           // overwrite memory just after a pulse
+  faulty: Int?,                  // the computer whose messages go wrong, counting from 1
+  fault: Fault?,                 // how they go wrong, which is mixed by default
   computers: ComputerCount = 4,  // how many computers there are
   frames: FrameCount = 10,       // how many frames there are before the count wraps
-  pulses: Size = 12,             // how many pulses to run
-  faulty: Int?,                  // the number of the computer whose messages go wrong, from 1
-  fault: Fault?,                 // how they go wrong (mixed by default)
+  pulses: Size?,                 // the last pulse, by default 12 after the last corruption
   seed: Int = 1,                 // the same seed gives the same flight
-}
-  where faulty is not none or fault is none, "--fault needs --faulty",
-    1 <= (faulty else 1) <= computers, "--faulty isn't one of the computers"
+} where faulty is not none or fault is none, "--fault needs --faulty"
 
-Options is cli.Cli { fault as "--fault" }
+Options is cli.Cli { corrupt as "--corrupt CORRUPTION", fault as "--fault" }
+
+fn Options.faulty_index(self) -> Size? {
+  number = try @faulty
+  network.index_of(number, @computers)
+    else fail cli.invalid("recount", "--faulty isn't one of the computers")
+}
 
 fn Options.plan(self) -> Plan {
+  var corruptions = List<Corruption>()
+  for text in @corrupt {
+    corruptions.push(corruption.parse(text, @computers) catch problem {
+      fail cli.invalid("recount", "--corrupt {text}: {problem.message}")
+    })
+  }
+
+  last_corruption = corruptions.map(due => Int(due.pulse)).max() else 0
+  pulses: Int = @pulses else (last_corruption + closing_pulses)
+  if pulses < last_corruption {
+    fail cli.invalid("recount", "--corrupt comes after the last pulse")
+  }
+
   Plan {
     computers: @computers,
     frames: @frames,
-    pulses: @pulses,
+    pulses,
     seed: @seed,
-    faulty: @faulty.map(number => Size(number - 1)),
+    faulty: @faulty_index(),
     fault: @fault else :mixed,
+    corruptions,
   }
 }
 
 fn main() -> u8 {
-  options = cli.read<Options>("recount") catch e { return cli.report(e) }
-  plan = options.plan()
+  plan = cli.read<Options>("recount").plan() catch e { return cli.report(e) }
   io.with_stdout(write => flight.fly(plan, write)) catch e {
     return io.report(1, "recount: the timeline is incomplete: {e}")
   }

@@ -51,7 +51,55 @@ test "the faulty computer has to exist" with scenarios {
   with_tool(() => {
     expect run_command("--faulty 0") == refusal("--faulty isn't one of the computers")
     expect run_command("--faulty 5") == refusal("--faulty isn't one of the computers")
+    expect run_command("--faulty 9000000000000000000 --computers 9000000000000000000")
+      == refusal("--faulty isn't one of the computers")
     expect run_command("--fault lie") == refusal("--fault needs --faulty")
+  })
+}
+
+test "a corruption that can't happen is refused" with scenarios {
+  with_tool(() => {
+    expect run_command("--corrupt 6:9")
+      == refusal("--corrupt 6:9: it names a computer that doesn't exist")
+    expect run_command("--corrupt 6:1 --pulses 5")
+      == refusal("--corrupt comes after the last pulse")
+  })
+}
+
+test "one bad frame, with a liar's help, makes everyone reset and recover" with scenarios {
+  expected = """
+        6 |     4     4     4 | 28069 14829 23043 |       2 | in step
+        6 |     4     9     4 |                   |       2 | CORRUPTED 2.frame=9
+        7 |     5     5     5 | 45548     8 11134 |       3 | recovering
+        8 |     0     0     0 | 61266     8     5 |    none | all reset
+        9 |     0     0     0 |     1     2 11978 |       5 | all reset
+       10 |     1     1     1 |     3     6     3 |       0 | IN STEP after 4 pulses
+
+    The healthy computers are in step.
+
+    """
+  with_tool(() => {
+    expect run_command("--faulty 4 --fault lie --corrupt 6:2.frame=9 --pulses 10").stdout
+      .ends_with(expected)
+  })
+}
+
+test "corruptions strike in order of pulse, and then as written" with scenarios {
+  with_tool(() => {
+    timeline = run_command("--corrupt 2:1.frame=8 --corrupt 0:all=5 --corrupt 0:3.frame=6").stdout
+    expect rows(timeline)[1]
+      == Row { pulse: 0, frames: [5, 5, 6, 5], status: "CORRUPTED all=5 3.frame=6" }
+    expect rows(timeline)[4].frames[0] == 8
+    expect rows(timeline).last()?.pulse == 14
+  })
+}
+
+test "corrupting the faulty computer doesn't disturb the others" with scenarios {
+  with_tool(() => {
+    calm = rows(run_command("--faulty 2 --pulses 20").stdout)
+    var struck = rows(run_command("--faulty 2 --pulses 20 --corrupt 10:2").stdout)
+    expect struck.remove(11).status == "CORRUPTED 2, but in step"
+    expect struck == calm
   })
 }
 
@@ -71,7 +119,7 @@ fn rows(timeline: Str) -> List<Row> {
 fn expect_recovery(timeline: Str, frames: Int) {
   var upset = 0, expected: Int? = none
   for row in rows(timeline) {
-    if row.status.starts_with("scrambled") {
+    if row.status == "scrambled" or row.status.starts_with("CORRUPTED") {
       (upset, expected) = (row.pulse, none)
       continue
     }
@@ -100,6 +148,40 @@ test "the timeline shows a lasting recovery under every fault" (
     result = run_command("{options} --faulty {1 + Int(faulty) % computers} --fault {fault.name}")
     expect result.exit_code == 0 and rows(result.stdout).size == 31
     expect rows(result.stdout).all(row => row.frames.size == computers - 1)
+    expect_recovery(result.stdout, frames)
+  })
+}
+
+type Early = Int where 0 <= it <= 30
+type Victim = Int where 1 <= it <= 4
+type Short = Int where 3 <= it <= 6
+
+data Strike { pulse: Early, victim: Victim?, part: Part, value: Early? }
+
+table Part   | suffix: Str {
+  everything | ""
+  frame      | ".frame"
+  verdict    | ".verdict"
+  heard      | ".heard"
+  one_heard  | ".heard2"
+}
+
+fn Strike.option(self) -> Text {
+  who = if @victim is some(victim) { "{victim}" } else { "all" }
+  value = if @value is some(word) { "={word}" } else { "" }
+  "--corrupt {@pulse}:{who}{@part.suffix}{value}"
+}
+
+test "the timeline shows a recovery after every corruption" (
+  strikes: List<Strike>,
+  frames: Short,
+  faulty: Victim,
+  fault: Fault,
+) with scenarios {
+  options = strikes.map(strike => strike.option()).join(" ")
+  with_tool(() => {
+    result = run_command("--frames {frames} --faulty {faulty} --fault {fault.name} {options}")
+    expect result.stdout.ends_with("The healthy computers are in step.\n")
     expect_recovery(result.stdout, frames)
   })
 }

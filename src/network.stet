@@ -36,6 +36,11 @@ pub fn Network.new(frames: FrameCount, faulty: Size?, take memories: List<Memory
   Network { frames, faulty, memories, quiet_pulses: 0 }
 }
 
+// Users number the computers from 1. This is none if there's no such computer.
+pub fn index_of(number: Int, computers: Int) -> Size? {
+  if 1 <= number <= computers { Size.of(number - 1) } else { none }
+}
+
 pub fn Network.size(self) -> Size { @memories.size }
 
 pub fn Network.is_healthy(self, index: Int) -> Bool { @faulty != index }

@@ -55,6 +55,11 @@ fn verdict(network: Network) -> Text {
 
 pub fn start_row(network: Network) -> Text { row(0, network, "", "scrambled") }
 
+pub fn corruption_row(pulse: Int, network: Network, targets: [Text]) -> Text {
+  harmless = if network.is_in_step() { ", but in step" } else { "" }
+  row(pulse, network, "", "CORRUPTED {targets.join(" ")}{harmless}")
+}
+
 pub fn pulse_row(pulse: Int, before: Network, forged: [Message?], after: Network) -> Text {
   sent = healthy(after).map(index => {
     if forged[index] is some(message) { "{message.proposal}" } else { "lost" }
