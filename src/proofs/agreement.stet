@@ -27,8 +27,10 @@ pub proof fn verdicts_match(
     majority(echoes_of(ours, proposer)) == majority(echoes_of(theirs, proposer))
   } by {
     if faulty == proposer {
+      // Only healthy computers' echoes count here, and those are the same for everyone.
       prove echoes_of(ours, proposer) == echoes_of(theirs, proposer)
     } else {
+      // At most one of the echoes is false, so both recover what was really proposed.
       healthy_proposal_is_recovered(ours, faulty, proposer, proposed[proposer])
       healthy_proposal_is_recovered(theirs, faulty, proposer, proposed[proposer])
     }

@@ -62,17 +62,6 @@ spec fn settles_within(
   settles_within(next, frame, last_frame, frames, pulses - 1)
 }
 
-// The sixth pulse may bring any verdict, since it's about frames that still differed.
-proof fn common_frame_settles(frame: Word, previous: Word?, verdict: Word?, frames: FrameCount) {
-  claim settles_within(
-    computer.next_frame(frame, previous, verdict, frames),
-    frame,
-    verdict,
-    frames,
-    3,
-  )
-}
-
 proof fn pulse_makes_progress(
   before: [Memory],
   after: [Memory],
@@ -84,7 +73,4 @@ proof fn pulse_makes_progress(
   require pulses >= 0, has_progressed(before, faulty, frames, pulses)
 
   claim has_progressed(after, faulty, frames, pulses + 1)
-
-  first = witness(faulty)
-  common_frame_settles(before[first].frame, before[first].verdict, after[first].verdict, frames)
 }
