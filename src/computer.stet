@@ -49,6 +49,10 @@ pub fn next_frame(frame: Word, previous: Word?, verdict: Word?, frames: FrameCou
 pub fn Memory.message(self) -> Message { Message { proposal: @frame, echoes: @heard } }
 
 pub fn Memory.after_pulse(self, inbox: [Message?], frames: FrameCount) -> Memory {
+  // No memory and no message can crash or hang a computer.
+  claim never panics
+  claim terminates
+
   verdict = agreement.verdict(inbox)
   Memory {
     frame: next_frame(@frame, @verdict, verdict, frames),
