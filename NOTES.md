@@ -20,3 +20,14 @@ SPEC.md is a short brief. These are the choices that its owner might want to mak
 4. Recovery trusts nothing that's saved: no value in any memory can stop it.
 5. A computer decides from its own memory and its messages alone. It never knows who is faulty.
 6. The timeline says "in step" only when they are, and will stay so until memory is corrupted again.
+
+## Other rules
+- The same computer is faulty for the whole flight. It follows the rules and hears itself correctly,
+  and the fault is in what its peers receive.
+- A link delivers at most one message per pulse, so a repeated message is an old one that arrives in
+  place of the new one.
+- Corruptions of the same pulse strike in the order that they're written, and share a row. Those of
+  pulse 0 come after the opening scramble. One that's after `--pulses` is refused.
+- A frame can't be `none`, but it can be a number beyond the last frame.
+- `--fault` is refused without `--faulty`.
+- A flight that ends during a recovery says how many more pulses that could take.
