@@ -97,6 +97,8 @@ pub fn Network.corrupt(edit self, index: Size, take memory: Memory) {
   // Any memory at all may be stored, and only a healthy computer's starts a new recovery.
   claim @memories == (old @memories).with_item_at(index, old memory)
   claim @quiet_pulses == if @is_healthy(index) { 0 } else { old @quiet_pulses }
+  claim @is_healthy(index) or @is_in_step() == (old self).is_in_step()
+  claim @frames == old @frames and @faulty == old @faulty
 
   @memories[index] = memory
   if @faulty != index { @quiet_pulses = 0 }
