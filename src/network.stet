@@ -52,6 +52,13 @@ fn inbox(memories: [Memory], faulty: Size?, forged: Message?) -> List<Message?> 
   })
 }
 
+// The same for claims, so that a slip in `inbox` or in a computer's message can't hide in both.
+spec fn arrivals(memories: [Memory], faulty: Size?, forged: Message?) -> [Message?] {
+  sent: [Message?] =
+    memories.map(memory => some(Message { proposal: memory.frame, echoes: memory.heard }))
+  if faulty is some(liar) and liar < sent.size { sent.with_item_at(liar, forged) } else { sent }
+}
+
 fn after_pulse(
   memories: [Memory],
   faulty: Size?,
@@ -72,6 +79,12 @@ fn after_pulse(
 // Runs one pulse. Each computer gets its item of `forged` in place of the faulty one's message.
 pub fn Network.pulse(edit self, forged: [Message?]) {
   require forged.size == @memories.size
+
+  // Each computer's new memory is what its own rules make of its own memory and of what arrived:
+  // every healthy computer's message, and the one that was forged for it. Nothing else counts.
+  claim every index, memory in old @memories {
+    @memories[index] == memory.after_pulse(arrivals(old @memories, @faulty, forged[index]), @frames)
+  }
 
   // Whatever is forged, computers that are in step stay so, and each advances by exactly one.
   claim if (old self).is_in_step() {

@@ -45,6 +45,14 @@ test "computers in step count and wrap together without the faulty one" {
   }
 }
 
+test "each computer hears what was forged for it, in the faulty one's place" {
+  var network = counting()
+  lie = Message { proposal: 8, echoes: [] }
+  network.pulse([lie, none, Message { ..lie, proposal: 3 }, Message { ..lie, proposal: 1 }])
+  expect network.memories.map(memory => memory.heard)
+    == [[6, 6, 6, 8], [6, 6, 6, none], [6, 6, 6, 3], [6, 6, 6, 1]]
+}
+
 test "equal frames aren't in step if a reset is on its way" {
   var network = Network(10, 3, List.filled(4, Memory { frame: 6, heard: [2, 2, 2, 2], verdict: 1 }))
   for frame in [4, 0, 0] {
