@@ -79,6 +79,11 @@ fn after_pulse(
 // Runs one pulse. Each computer gets its item of `forged` in place of the faulty one's message.
 pub fn Network.pulse(edit self, forged: [Message?]) {
   require forged.size == @memories.size
+  require @quiet_pulses < Int.max_value()
+
+  // The claims below would say nothing of a pulse that crashed or hung.
+  claim never panics
+  claim terminates
 
   // Each computer's new memory is what its own rules make of its own memory and of what arrived:
   // every healthy computer's message, and the one that was forged for it. Nothing else counts.
@@ -108,6 +113,7 @@ pub fn Network.corrupt(edit self, index: Size, take memory: Memory) {
   require index < @memories.size
 
   // Any memory at all may be stored, and only a healthy computer's starts a new recovery.
+  claim never panics
   claim @memories == (old @memories).with_item_at(index, old memory)
   claim @quiet_pulses == if @is_healthy(index) { 0 } else { old @quiet_pulses }
   claim @is_healthy(index) or @is_in_step() == (old self).is_in_step()
@@ -120,6 +126,8 @@ pub fn Network.corrupt(edit self, index: Size, take memory: Memory) {
 // Whether recovery has finished. Equal frames aren't enough, since the agreement that's under way
 // could still reset them. This is an observer's view, which no computer has.
 pub fn Network.is_in_step(self) -> Bool {
+  claim never panics
+  claim terminates
   claim result == are_in_step(@memories, @faulty, @frames)
 
   // When they're in step, no two healthy computers show different frames.
