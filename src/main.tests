@@ -115,22 +115,59 @@ fn rows(timeline: Str) -> List<Row> {
   })
 }
 
+fn Row.is_corruption(self) -> Bool { @status.starts_with("CORRUPTED ") }
+
+fn Row.says_in_step(self) -> Bool { @status.lower_ascii().contains("in step") }
+
+// Whether a corruption's row names no computer but this one.
+fn Row.strikes_only(self, victim: Int?) -> Bool {
+  computer = victim else return false
+  targets = @status.trim_prefix("CORRUPTED ").trim_suffix(", but in step")
+  targets.words().all(target => target.cut('=').0.cut('.').0 == "{computer}")
+}
+
+// README.md's promise. It's written out, so that a change to the program's bound is noticed.
+const promised_pulses = 9
+
 // Checks the spec's promises against the printed timeline alone.
-fn expect_recovery(timeline: Str, frames: Int) {
-  var upset = 0, expected: Int? = none
-  for row in rows(timeline) {
-    if row.status == "scrambled" or row.status.starts_with("CORRUPTED") {
-      (upset, expected) = (row.pulse, none)
-      continue
+fn expect_recovery(timeline: Str, frames: Int, faulty: Int?) {
+  printed = rows(timeline)
+  var upset = 0  // The last pulse on which a healthy computer was corrupted.
+  for at in 1..printed.size {
+    (before, row) = (printed[at - 1], printed[at])
+    expect row.pulse == before.pulse + if row.is_corruption() { 0 } else { 1 }
+    if row.says_in_step() {
+      expect row.frames.all(frame => frame == row.frames[0] and frame < frames)
     }
 
-    is_in_step = row.status.lower_ascii().starts_with("in step")
-    expect is_in_step or (row.pulse < upset + 9 and expected is none)
-    if is_in_step {
-      frame = expected else row.frames[0]
-      expect row.frames.all(other => other == frame)
-      expected = (frame + 1) % frames
+    if not row.is_corruption() {
+      expect_pulse(before, row, frames, row.pulse - upset)
+    } else if row.strikes_only(faulty) {
+      // The first row never says whether the scramble happened to leave them in step.
+      expect row.says_in_step() == before.says_in_step() or at == 1
+      expect row.frames == before.frames
+    } else {
+      upset = row.pulse
     }
+  }
+
+  last = printed[printed.size - 1]
+  left = (upset + promised_pulses - last.pulse).with_noun("more pulse", "more pulses")
+  ending = if last.says_in_step() { "are in step" } else { "will be in step within {left}" }
+  expect timeline.ends_with("\n\nThe healthy computers {ending}.\n")
+}
+
+// `elapsed` counts the pulses since a healthy computer was last corrupted.
+fn expect_pulse(before: Row, row: Row, frames: Int, elapsed: Int) {
+  if before.says_in_step() or row.status == "in step" {
+    expect before.says_in_step() or before.status == "scrambled"
+    expect row.status == "in step"
+    expect row.frames == before.frames.map(frame => (frame + 1) % frames)
+  } else if row.says_in_step() {
+    expect row.status == "IN STEP after {elapsed.with_noun("pulse", "pulses")}"
+  } else {
+    expect elapsed < promised_pulses
+    if row.status == "all reset" { expect row.frames.all(frame => frame == 0) }
   }
 }
 
@@ -144,11 +181,12 @@ test "the timeline shows a lasting recovery under every fault" (
   seed: u32,
 ) with scenarios {
   options = "--computers {computers} --frames {frames} --pulses 30 --seed {seed}"
+  liar = 1 + Int(faulty) % computers
   with_tool(() => {
-    result = run_command("{options} --faulty {1 + Int(faulty) % computers} --fault {fault.name}")
+    result = run_command("{options} --faulty {liar} --fault {fault.name}")
     expect result.exit_code == 0 and rows(result.stdout).size == 31
     expect rows(result.stdout).all(row => row.frames.size == computers - 1)
-    expect_recovery(result.stdout, frames)
+    expect_recovery(result.stdout, frames, liar)
   })
 }
 
@@ -182,6 +220,50 @@ test "the timeline shows a recovery after every corruption" (
   with_tool(() => {
     result = run_command("--frames {frames} --faulty {faulty} --fault {fault.name} {options}")
     expect result.stdout.ends_with("The healthy computers are in step.\n")
-    expect_recovery(result.stdout, frames)
+    expect Set.of(rows(result.stdout).filter(row => row.is_corruption()).map(row => row.pulse))
+      == Set.of(strikes.map(strike => Int(strike.pulse)))
+    expect_recovery(result.stdout, frames, faulty)
+  })
+}
+
+// Generated strikes soon hit a healthy computer, and so seldom show the rows in the next tests.
+test "corrupting the faulty computer on every pulse neither delays nor ends being in step" (
+  fault: Fault,
+  seed: u32,
+) with scenarios {
+  strikes = List.filled_by(21, pulse => "--corrupt {pulse}:2").join(" ")
+  with_tool(() => {
+    result = run_command("--faulty 2 --fault {fault.name} --seed {seed} --corrupt 10:all {strikes}")
+    expect_recovery(result.stdout, 10, 2)
+  })
+}
+
+// At pulse 6 of this flight, each computer is at frame 4, has heard 3 and holds the verdict 2.
+test "a corruption only says \"but in step\" if the count goes on" with scenarios {
+  (targets, is_in_step) = each(
+    ("1.frame=4", true),
+    ("all.heard4", true),
+    ("all.frame=8 all.heard=7 all.verdict=6", true),
+    ("all.frame=1 all.heard=0 all.verdict", true),
+    ("all.frame=8", false),
+    ("all.frame=0 all.heard=10 all.verdict=9", false),
+    ("3.verdict=none", false),
+    ("3.heard2=none", false),
+    ("4 1.frame=5", false),
+  )
+
+  options = targets.words().map(target => "--corrupt 6:{target}").join(" ")
+  with_tool(() => {
+    timeline = run_command("--faulty 4 --fault lie {options}").stdout
+    expect rows(timeline)[7].says_in_step() == is_in_step
+    expect_recovery(timeline, 10, 4)
+  })
+}
+
+test "a flight may end on any pulse of a recovery" with scenarios {
+  pulses = each(6..=11)
+  with_tool(() => {
+    expect_recovery(run_command("--corrupt 6:all --pulses {pulses}").stdout, 10, none)
+    expect_recovery(run_command("--faulty 1 --corrupt 1:1 --pulses {pulses - 5}").stdout, 10, 1)
   })
 }
