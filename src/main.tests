@@ -84,6 +84,37 @@ test "one bad frame, with a liar's help, makes everyone reset and recover" with 
   })
 }
 
+test "README.md's slow recovery takes six pulses" with scenarios {
+  expected = """
+        0 |     0     0     0 |                   |   split | scrambled
+        1 |     1     0     0 |     1 22512     2 |   split | #2 #3 reset
+        2 |     2     1     1 |     0     2     0 |       0 | recovering
+        3 |     2     2     2 |     0     2     1 |       0 | recovering
+        4 |     0     0     0 |     1     3     1 |    none | all reset
+        5 |     0     0     0 | 15780 62587  4149 |       2 | all reset
+        6 |     1     1     1 | 12133     1     1 |       0 | IN STEP after 6 pulses
+
+    """
+  with_tool(() => {
+    timeline = run_command("--faulty 4 --fault lie --frames 4 --seed 2496").stdout
+    expect timeline.contains(expected)
+    expect_recovery(timeline, 4, 4)
+  })
+}
+
+// This is the five computers' recovery in network.tests. Corrupting the faulty one makes its lies.
+test "the command can show the slowest recovery" with scenarios {
+  start = "all=6 all.frame=7 all.verdict=5 all.heard4=none all.heard5=none 4.heard1=none"
+  strikes = start.words().map(target => "--corrupt 0:{target}").join(" ")
+  lies = "--corrupt 2:5.frame=0 --corrupt 3:5.frame=0"
+  with_tool(() => {
+    timeline =
+      run_command("--computers 5 --faulty 5 --fault vanish --seed 263 {strikes} {lies}").stdout
+    expect timeline.contains("| IN STEP after 8 pulses\n")
+    expect_recovery(timeline, 10, 5)
+  })
+}
+
 test "corruptions strike in order of pulse, and then as written" with scenarios {
   with_tool(() => {
     timeline = run_command("--corrupt 2:1.frame=8 --corrupt 0:all=5 --corrupt 0:3.frame=6").stdout

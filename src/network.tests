@@ -74,6 +74,55 @@ test "only a healthy computer's memory matters" (memory: Memory) {
   expect not network.is_in_step()
 }
 
+// The healthy frames after each pulse of a recovery. `lies` has the messages that are forged for
+// the first pulses, and after those the faulty computer is silent.
+fn frames_until_in_step(take network: Network, lies: [List<Message?>]) -> List<List<Int>> {
+  var frames = List<List<Int>>()
+  while not network.is_in_step() {
+    network.pulse(lies.get(frames.size) else List.filled(network.size(), none))
+    frames.push(network.healthy_frames())
+  }
+
+  frames
+}
+
+fn proposing(frame: Word, computers: Size) -> List<Message?> {
+  List.filled(computers, Message { proposal: frame, echoes: [] })
+}
+
+// The liar's echo gives one computer a verdict, and its proposal then tips another towards 0.
+test "the slowest recovery of four computers takes seven pulses" {
+  memory = Memory { frame: 6, heard: [5, 5, 5, none], verdict: none }
+  network = Network(10, 3, [memory, memory, Memory { ..memory, heard: [none, 5, 5, none] }, memory])
+  echo = Message { proposal: 6, echoes: [5] }
+  expect frames_until_in_step(network, [[none, none, echo, none], silence, proposing(0, 4)])
+    == [[0, 0, 0], [0, 0, 1], [1, 1, 2], [2, 2, 2], [0, 0, 0], [0, 0, 0], [1, 1, 1]]
+}
+
+// Four healthy computers can split evenly, which lets the liar side with each half in turn.
+test "the slowest recovery of five computers takes eight pulses" {
+  memory = Memory { frame: 7, heard: [6, 6, 6, none, none], verdict: 5 }
+  forgetful = Memory { ..memory, heard: [none, 6, 6, none, none] }
+  network = Network(10, 4, [memory, memory, memory, forgetful, memory])
+  echo = Message { proposal: 7, echoes: [6] }
+  lies: List<List<Message?>> = [
+    [none, none, echo, echo, none],
+    proposing(8, 5),
+    proposing(0, 5),
+    proposing(0, 5),
+  ]
+  expect frames_until_in_step(network, lies) == [
+    [0, 0, 8, 8],
+    [0, 0, 9, 9],
+    [1, 1, 0, 0],
+    [2, 2, 1, 1],
+    [2, 2, 2, 2],
+    [0, 0, 0, 0],
+    [0, 0, 0, 0],
+    [1, 1, 1, 1],
+  ]
+}
+
 // The spec's words, with nothing but the frames that an observer sees.
 fn expect_counting(before: Network, after: Network) {
   frame = before.healthy_frames()[0]
