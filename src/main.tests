@@ -158,7 +158,7 @@ fn Row.strikes_only(self, victim: Int?) -> Bool {
 }
 
 // README.md's promise. It's written out, so that a change to the program's bound is noticed.
-const promised_pulses = 9
+const promised_pulses = 8
 
 // Checks the spec's promises against the printed timeline alone.
 fn expect_recovery(timeline: Str, frames: Int, faulty: Int?) {

@@ -8,7 +8,7 @@ import ./computer { FrameCount, Memory }
 part proofs/pulse, proofs/recovery
 
 // The most pulses that a recovery can take.
-pub const recovery_pulses = 9
+pub const recovery_pulses = 8
 
 pub type Network {
   pub readonly frames: FrameCount,

@@ -2,10 +2,10 @@
 # Runs the built program, $PROGRAM, in an empty folder.
 set -eu
 
-# Reads a timeline, and checks that from pulse 9 on its frames are equal and advance by one.
+# Reads a timeline, and checks that from pulse 8 on its frames are equal and advance by one.
 expect_counting() {
   awk -F '|' -v frames="$1" -v pulses="$2" '
-    $1 + 0 >= 9 && NF > 1 {
+    $1 + 0 >= 8 && NF > 1 {
       count = split($2, row, " ")
       for (i = 1; i <= count; i++) if (row[i] != row[1]) bad = $0
       if (seen++ && row[1] != (last + 1) % frames) bad = $0
@@ -13,7 +13,7 @@ expect_counting() {
     }
     END {
       if (bad) { print "out of step: " bad; exit 1 }
-      if (seen != pulses - 8) { print "the timeline is cut short"; exit 1 }
+      if (seen != pulses - 7) { print "the timeline is cut short"; exit 1 }
     }'
 }
 

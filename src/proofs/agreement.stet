@@ -57,6 +57,53 @@ pub proof fn unanimous_frame_wins(inbox: [Message?], faulty: Size?, frame: Word)
   one_vote_is_outvoted(recovered_proposals(inbox), faulty else 0, frame)
 }
 
+// Whether so many proposed this frame that, with the faulty computer, they'd be a majority.
+pub spec fn has_support(proposed: [Word?], faulty: Size?, frame: Word) -> Bool {
+  2 * range_list(0, proposed.size).count(at => faulty == at or proposed[at] == frame)
+    > proposed.size
+}
+
+// The faulty computer can't make up a verdict. It only adds one vote.
+pub proof fn verdict_has_support(inbox: [Message?], faulty: Size?, proposed: [Word?]) {
+  require 4 <= inbox.size, proposed.size == inbox.size
+  require every proposer in 0..inbox.size {
+    faulty == proposer or is_echoed(inbox, faulty, proposer, proposed[proposer])
+  }
+
+  claim if verdict(inbox) is some(frame) { has_support(proposed, faulty, frame) }
+
+  prove every proposer in 0..inbox.size {
+    faulty == proposer or majority(echoes_of(inbox, proposer)) == proposed[proposer]
+  } by {
+    if faulty != proposer {
+      healthy_proposal_is_recovered(inbox, faulty, proposer, proposed[proposer])
+    }
+  }
+
+  if verdict(inbox) is some(frame) {
+    votes_are_support(recovered_proposals(inbox), proposed, faulty, frame)
+  }
+}
+
+pub proof fn support_needs_a_healthy_proposal(proposed: [Word?], faulty: Size?, frame: Word) {
+  require 2 <= proposed.size, every at, proposal in proposed { faulty == at or proposal != frame }
+
+  claim not has_support(proposed, faulty, frame)
+}
+
+proof fn votes_are_support(votes: [Word?], proposed: [Word?], faulty: Size?, frame: Word) {
+  require votes.size == proposed.size,
+    every at, vote in votes { faulty == at or vote == proposed[at] }
+  require 2 * votes.count_of(frame) > votes.size
+
+  claim has_support(proposed, faulty, frame)
+
+  prove every n in 0..=votes.size {
+    votes[..n].count_of(frame)
+      <= range_list(0, n).count(at => faulty == at or proposed[at] == frame)
+  }
+}
+
 proof fn healthy_proposal_is_recovered(
   inbox: [Message?],
   faulty: Size?,

@@ -23,6 +23,20 @@ spec fn have_heard_alike(memories: [Memory], faulty: Size?) -> Bool {
   }
 }
 
+// That shared record, which the next verdict is about.
+spec fn proposed(memories: [Memory], faulty: Size?) -> [Word?] {
+  require memories.size >= 4
+
+  range_list(0, memories.size).map(sender => heard_from(memories[witness(faulty)], sender))
+}
+
+// Whether the faulty computer could bring it about that the next verdict is this frame.
+spec fn could_win(memories: [Memory], faulty: Size?, frame: Word) -> Bool {
+  require memories.size >= 4
+
+  agreement.has_support(proposed(memories, faulty), faulty, frame)
+}
+
 // Every healthy computer heard every healthy one propose this frame.
 spec fn have_all_heard(memories: [Memory], faulty: Size?, frame: Word) -> Bool {
   every index in 0..memories.size {
@@ -74,6 +88,7 @@ spec fn is_pulse(before: [Memory], after: [Memory], faulty: Size?, frames: Frame
     })
     and (if have_heard_alike(before, faulty) {
       have_verdict(after, faulty, after[witness(faulty)].verdict)
+        and if after[witness(faulty)].verdict is some(frame) { could_win(before, faulty, frame) }
     })
     and (if heard_from(before[witness(faulty)], witness(faulty)) is some(frame)
         and have_all_heard(before, faulty, frame) {
@@ -102,9 +117,15 @@ proof fn exchange_is_pulse(
         inbox(before, faulty, forged[index]),
         inbox(before, faulty, forged[first]),
         faulty,
-        range_list(0, before.size).map(sender => heard_from(before[first], sender)),
+        proposed(before, faulty),
       )
     }
+
+    agreement.verdict_has_support(
+      inbox(before, faulty, forged[first]),
+      faulty,
+      proposed(before, faulty),
+    )
   }
 
   if heard_from(before[first], first) is some(frame) and have_all_heard(before, faulty, frame) {
