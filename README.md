@@ -68,8 +68,9 @@ those (src/agreement.stet). Then it takes the first of these that applies (src/c
 These hold for the network that the command runs (src/network.stet), with any allowed number of
 computers and frames, any contents of memory, and any messages from one faulty computer.
 
-- Eight pulses after the start, or after a healthy computer was last corrupted, the healthy computers
-  are in step. Nothing is assumed of their memory, so no saved flag is trusted.
+- Seven pulses after the start, or after a healthy computer was last corrupted, the healthy computers
+  are in step. With an odd number of computers it's eight. Nothing is assumed of their memory, so no
+  saved flag is trusted.
   src/proofs/recovery.stet outlines why.
 - Computers that are in step have the same frame. Each pulse advances it by exactly one, wrapping
   at the number of frames, and leaves them in step, until a healthy computer is corrupted.

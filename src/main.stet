@@ -8,7 +8,7 @@ import ./flight { ComputerCount, Plan }
 import ./network
 
 // By default, a flight lasts long enough to show the slowest recovery and a little counting.
-const closing_pulses = network.recovery_pulses + 4
+const closing_pulses = 12
 
 // Shows flight computers recovering a common frame number from scrambled memory.
 //

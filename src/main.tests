@@ -158,11 +158,12 @@ fn Row.strikes_only(self, victim: Int?) -> Bool {
 }
 
 // README.md's promise. It's written out, so that a change to the program's bound is noticed.
-const promised_pulses = 8
+fn promised_pulses(computers: Int) -> Int { 7 + computers % 2 }
 
 // Checks the spec's promises against the printed timeline alone.
 fn expect_recovery(timeline: Str, frames: Int, faulty: Int?) {
   printed = rows(timeline)
+  promised = promised_pulses(printed[0].frames.size + Int(faulty is not none))
   var upset = 0  // The last pulse on which a healthy computer was corrupted.
   for at in 1..printed.size {
     (before, row) = (printed[at - 1], printed[at])
@@ -172,6 +173,7 @@ fn expect_recovery(timeline: Str, frames: Int, faulty: Int?) {
     }
 
     if not row.is_corruption() {
+      expect row.says_in_step() or row.pulse < upset + promised
       expect_pulse(before, row, frames, row.pulse - upset)
     } else if row.strikes_only(faulty) {
       // The first row never says whether the scramble happened to leave them in step.
@@ -183,7 +185,7 @@ fn expect_recovery(timeline: Str, frames: Int, faulty: Int?) {
   }
 
   last = printed[printed.size - 1]
-  left = (upset + promised_pulses - last.pulse).with_noun("more pulse", "more pulses")
+  left = (upset + promised - last.pulse).with_noun("more pulse", "more pulses")
   ending = if last.says_in_step() { "are in step" } else { "will be in step within {left}" }
   expect timeline.ends_with("\n\nThe healthy computers {ending}.\n")
 }
@@ -196,9 +198,8 @@ fn expect_pulse(before: Row, row: Row, frames: Int, elapsed: Int) {
     expect row.frames == before.frames.map(frame => (frame + 1) % frames)
   } else if row.says_in_step() {
     expect row.status == "IN STEP after {elapsed.with_noun("pulse", "pulses")}"
-  } else {
-    expect elapsed < promised_pulses
-    if row.status == "all reset" { expect row.frames.all(frame => frame == 0) }
+  } else if row.status == "all reset" {
+    expect row.frames.all(frame => frame == 0)
   }
 }
 
@@ -293,8 +294,13 @@ test "a corruption only says \"but in step\" if the count goes on" with scenario
 
 test "a flight may end on any pulse of a recovery" with scenarios {
   pulses = each(6..=11)
+  size = "--computers {each(4, 5)}"
   with_tool(() => {
-    expect_recovery(run_command("--corrupt 6:all --pulses {pulses}").stdout, 10, none)
-    expect_recovery(run_command("--faulty 1 --corrupt 1:1 --pulses {pulses - 5}").stdout, 10, 1)
+    expect_recovery(run_command("{size} --corrupt 6:all --pulses {pulses}").stdout, 10, none)
+    expect_recovery(
+      run_command("{size} --faulty 1 --corrupt 1:1 --pulses {pulses - 5}").stdout,
+      10,
+      1,
+    )
   })
 }

@@ -7,8 +7,11 @@ import ./computer { FrameCount, Memory }
 
 part proofs/pulse, proofs/recovery
 
-// The most pulses that a recovery can take.
-pub const recovery_pulses = 8
+// The most pulses that a recovery can take. With an odd number of computers, the healthy ones can
+// split evenly, and the faulty one gains a pulse by siding with each half in turn.
+pub fn recovery_pulses(computers: Int) -> Int {
+  if computers % 2 == 0 { 7 } else { 8 }
+}
 
 pub type Network {
   pub readonly frames: FrameCount,
@@ -23,7 +26,7 @@ pub type Network {
 
 // Whatever their memory held, and whatever was forged since, the healthy computers recover in time.
 pub proof fn recovers(network: Network) {
-  claim if network.quiet_pulses >= recovery_pulses { network.is_in_step() }
+  claim if network.quiet_pulses >= recovery_pulses(network.size()) { network.is_in_step() }
 }
 
 pub fn Network.new(frames: FrameCount, faulty: Size?, take memories: List<Memory>) -> Network {

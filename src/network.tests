@@ -141,7 +141,7 @@ test "scrambled computers recover and then keep counting, while one of them lies
     for pulse in 0..24 {
       before = copy network
       network.pulse_with_lies(edit rng)
-      if pulse >= 8 or before.is_in_step() {
+      if pulse >= 7 + computers % 2 or before.is_in_step() {
         expect before.is_in_step() and network.is_in_step()
         expect_counting(before, network)
       }
@@ -152,11 +152,11 @@ test "scrambled computers recover and then keep counting, while one of them lies
 test "any bits in memory and in messages are survived" (
   frames: FrameCount,
   memories: [Memory; 4],
-  forged: [[Message?; 4]; 9],
+  forged: [[Message?; 4]; 8],
 ) {
   var network = Network(frames, 0, copy memories[..])
-  for messages in forged[..8] { network.pulse(messages) }
+  for messages in forged[..7] { network.pulse(messages) }
   before = copy network
-  network.pulse(forged[8])
+  network.pulse(forged[7])
   expect_counting(before, network)
 }

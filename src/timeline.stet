@@ -84,6 +84,6 @@ fn status(before: Network, after: Network) -> Text {
 
 pub fn ending(network: Network) -> Text {
   if network.is_in_step() { return "\nThe healthy computers are in step.\n" }
-  left = recovery_pulses - network.quiet_pulses
+  left = recovery_pulses(network.size()) - network.quiet_pulses
   "\nThe healthy computers will be in step within {left.with_noun("more pulse", "more pulses")}.\n"
 }

@@ -47,5 +47,5 @@ test "the ending says how long an unfinished recovery may take" {
   expect ending(network) == "\nThe healthy computers are in step.\n"
   network.corrupt(0, Memory { ..network.memories[0], frame: 3 })
   network.pulse(silence)
-  expect ending(network) == "\nThe healthy computers will be in step within 7 more pulses.\n"
+  expect ending(network) == "\nThe healthy computers will be in step within 6 more pulses.\n"
 }

@@ -91,6 +91,31 @@ pub proof fn support_needs_a_healthy_proposal(proposed: [Word?], faulty: Size?, 
   claim not has_support(proposed, faulty, frame)
 }
 
+// Two majorities of an even number share two computers, and one of those is healthy.
+pub proof fn supports_overlap(
+  earlier: [Word?],
+  later: [Word?],
+  faulty: Size?,
+  first: Word,
+  second: Word,
+) {
+  require earlier.size % 2 == 0, later.size == earlier.size
+
+  claim if has_support(earlier, faulty, first) and has_support(later, faulty, second) {
+    any at in 0..earlier.size {
+      faulty != at and earlier[at] == first and later[at] == second
+    }
+  }
+
+  if every at in 0..earlier.size { faulty == at or earlier[at] != first or later[at] != second } {
+    prove every n in 0..=earlier.size {
+      range_list(0, n).count(at => faulty == at or earlier[at] == first)
+          + range_list(0, n).count(at => faulty == at or later[at] == second)
+        <= if (faulty else 0) < n { n + 1 } else { n }
+    }
+  }
+}
+
 proof fn votes_are_support(votes: [Word?], proposed: [Word?], faulty: Size?, frame: Word) {
   require votes.size == proposed.size,
     every at, vote in votes { faulty == at or vote == proposed[at] }
