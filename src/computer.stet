@@ -24,6 +24,8 @@ pub fn frame_after(frame: Word, frames: FrameCount) -> Word {
 // Whether two verdicts in a row could come from one count. A verdict of 0 may follow anything, or
 // else each reset would come back two pulses later and cause another.
 pub fn follows(previous: Word?, verdict: Word, frames: FrameCount) -> Bool {
+  claim result == (verdict == 0 or (verdict < frames and previous == verdict - 1))
+
   verdict == 0 or (previous is some(earlier) and verdict == frame_after(earlier, frames))
 }
 
@@ -35,6 +37,13 @@ pub fn must_reset(previous: Word?, verdict: Word?, frames: FrameCount) -> Bool {
 pub fn next_frame(frame: Word, previous: Word?, verdict: Word?, frames: FrameCount) -> Word {
   // Whatever its memory held, a computer names a real frame after one pulse.
   claim result < frames
+
+  // It resets when the timeline says that it does, and otherwise it counts on.
+  claim if must_reset(previous, verdict, frames) {
+    result == 0
+  } else {
+    verdict is some(agreed) and result == if frame == 0 { 1 } else { (agreed + 2) % frames }
+  }
 
   agreed = verdict else return 0
   if not follows(previous, agreed, frames) { return 0 }

@@ -69,6 +69,13 @@ pub fn pulse_row(pulse: Int, before: Network, forged: [Message?], after: Network
 }
 
 fn status(before: Network, after: Network) -> Text {
+  // It says "in step" exactly when they are.
+  claim if after.is_in_step() {
+    result == "in step" or result.starts_with("IN STEP after ")
+  } else {
+    result == "recovering" or result.ends_with(" reset")
+  }
+
   if after.is_in_step() {
     if before.is_in_step() { return "in step" }
     return "IN STEP after {after.quiet_pulses.with_noun("pulse", "pulses")}"
@@ -83,6 +90,8 @@ fn status(before: Network, after: Network) -> Text {
 }
 
 pub fn ending(network: Network) -> Text {
+  claim (result == "\nThe healthy computers are in step.\n") == network.is_in_step()
+
   if network.is_in_step() { return "\nThe healthy computers are in step.\n" }
   left = recovery_pulses(network.size()) - network.quiet_pulses
   "\nThe healthy computers will be in step within {left.with_noun("more pulse", "more pulses")}.\n"
