@@ -30,8 +30,22 @@ test "a mirror tells each peer its own frame" {
   for sent in proposals(:mirror) { expect sent == [0, 1, 2] }
 }
 
+test "a mirror sends back the echoes too, and under any fault the faulty computer hears itself" {
+  fault = each(Fault.all)
+  memories = List.filled_by(4, index => Memory { frame: 6, heard: [u16(index)], verdict: none })
+  network = Network(10, 1, memories)
+  var saboteur = Saboteur(fault, Noise(random.new(1), 10, 4), 4)
+  for _ in 0..10 {
+    saboteur.forge(network)
+    for index, message in saboteur.delivered {
+      if index == 1 or fault is :mirror { expect message == memories[index].message() }
+    }
+  }
+}
+
 test "a repeating link delivers the new message or its last one" {
-  sent = proposals(:repeat).map(frames => frames[0])
+  peer = each(0..3)
+  sent = proposals(:repeat).map(frames => frames[peer])
   for pulse in 1..sent.size {
     expect sent[pulse] == u16(100 + pulse) or sent[pulse] == sent[pulse - 1]
   }

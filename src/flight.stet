@@ -21,6 +21,11 @@ pub data Plan {
 }
 
 pub fn fly<E>(plan: Plan, write: fn([u8]) fails E) {
+  // A row is given the very messages that were delivered on its pulse.
+  claim before timeline.pulse_row(_, _, shown, _) {
+    last Network.pulse(_, delivered) returned _ and delivered == shown
+  }
+
   var radiation = Noise(random.stream(plan.seed, 0), plan.frames, plan.computers)
   var memories = List<Memory>()
   for _ in 0..plan.computers { memories.push(radiation.memory()) }

@@ -134,12 +134,48 @@ test "corrupting the faulty computer doesn't disturb the others" with scenarios 
   })
 }
 
+// What the faulty computer proposed to the first healthy one, on each pulse from the first.
+fn sent_to_first(timeline: Str) -> List<Int?> {
+  table_lines(timeline)[1..].map(line => line.split('|').list()[2].words().list()[0].to_int())
+}
+
+test "each fault is announced, and reaches the links" with scenarios {
+  (fault, heading, has_losses, has_lies, is_stale) = each(
+    ("lie", "lies", false, true, false),
+    ("mirror", "sends each peer's message back to it", false, false, false),
+    ("repeat", "repeats old messages", false, false, true),
+    ("vanish", "loses messages", true, false, false),
+    ("mixed", "lies, repeats and loses messages", true, true, true),
+  )
+
+  with_tool(() => {
+    timeline = run_command("--faulty 4 --fault {fault} --frames 1000 --pulses 60").stdout
+    expect timeline.starts_with("4 computers count from 0 to 999. #4 {heading}.\n")
+
+    // By now every honest proposal is new, and below 60.
+    sent = sent_to_first(timeline)[20..]
+    expect sent.has(none) == has_losses
+    expect sent.any(word => word is some(frame) and frame >= 60) == has_lies
+    expect is_stale == any at in 1..sent.size { sent[at] is not none and sent[at] == sent[at - 1] }
+  })
+}
+
+test "the default fault is mixed" with scenarios {
+  with_tool(() => {
+    expect run_command("--faulty 1") == run_command("--faulty 1 --fault mixed")
+  })
+}
+
 data Row { pulse: Int, frames: List<Int>, status: Text }
 
 fn number(text: Str) -> Int { text.trim().to_int() else panic("not a number: {text}") }
 
+fn table_lines(timeline: Str) -> List<Str> {
+  timeline.lines().filter(line => line.contains("|"))[1..]
+}
+
 fn rows(timeline: Str) -> List<Row> {
-  timeline.lines().filter(line => line.contains("|"))[1..].map(line => {
+  table_lines(timeline).map(line => {
     columns = line.split('|').list()
     frames = columns[1].words().map(word => number(word))
     Row { pulse: number(columns[0]), frames, status: columns[columns.size - 1].trim() }
