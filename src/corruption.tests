@@ -26,8 +26,19 @@ test "with no value, each victim gets its own noise in just that part" {
   expect after("0:2").map(memory => memory == sound) == [true, false, true, true]
 }
 
+test "noise reaches a frame or a verdict, and leaves the rest alone" {
+  frames = after("0:all.frame")
+  expect frames.all(memory => memory == Memory { ..sound, frame: memory.frame })
+  expect Set.of(frames.map(memory => memory.frame)).size > 1
+
+  verdicts = after("0:all.verdict")
+  expect verdicts.all(memory => memory == Memory { ..sound, verdict: memory.verdict })
+  expect verdicts.any(memory => memory.verdict != verdicts[0].verdict)
+}
+
 test "mistakes are refused" {
   expect parse(each("", "all", ":all", "-1:all", "99999999999999999999:all"), 4) fails :bad_pulse
+  expect parse("9000000000000000000:all", 4) fails :bad_pulse
   expect parse(each("1:", "1:0", "1:5", "1:x", "1:1.heard0", "1:1.heard5"), 4) fails :bad_computer
   expect parse(each("1:1.", "1:1.clock"), 4) fails :bad_part
   expect parse(each("1:1=", "1:1=-1", "1:1=65536"), 4) fails :bad_value

@@ -27,6 +27,12 @@ test "a row names the computers that reset" {
   expect start_row(network) == "    0 |     6     6     6     6 |   split | scrambled\n"
 }
 
+test "any one healthy computer can split the verdict" {
+  var network = counting()
+  network.corrupt(each(0..4), Memory { ..network.memories[0], verdict: none })
+  expect verdict(network) == "split"
+}
+
 test "a row shows what the faulty computer sent to each peer, in place of its frame" {
   before = Network(10, 1, counting().memories)
   lie = Message { proposal: 65_535, echoes: [] }

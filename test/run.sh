@@ -28,3 +28,11 @@ code=0
 "$PROGRAM" --computers 3 2> error || code=$?
 [ "$code" = 2 ]
 grep -q 'at least 4' error
+
+# A timeline that can't be written is a failure.
+if [ -w /dev/full ]; then
+  code=0
+  "$PROGRAM" > /dev/full 2> error || code=$?
+  [ "$code" = 1 ]
+  grep -q 'the timeline is incomplete' error
+fi
