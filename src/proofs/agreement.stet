@@ -122,11 +122,6 @@ proof fn votes_are_support(votes: [Word?], proposed: [Word?], faulty: Size?, fra
   require 2 * votes.count_of(frame) > votes.size
 
   claim has_support(proposed, faulty, frame)
-
-  prove every n in 0..=votes.size {
-    votes[..n].count_of(frame)
-      <= range_list(0, n).count(at => faulty == at or proposed[at] == frame)
-  }
 }
 
 proof fn healthy_proposal_is_recovered(
