@@ -68,17 +68,33 @@ those (src/agreement.stet). Then it takes the first of these that applies (src/c
 These hold for the network that the command runs (src/network.stet), with any allowed number of
 computers and frames, any contents of memory, and any messages from one faulty computer.
 
+- On each pulse, every computer receives each healthy computer's message, and whatever was forged
+  for it in place of the faulty one's. Its new memory is what the rules make of those messages and
+  its own memory, and nothing else. Its new frame is the one that the three steps above give.
 - Seven pulses after the start, or after a healthy computer was last corrupted, the healthy computers
   are in step. With an odd number of computers it's eight. Nothing is assumed of their memory, so no
-  saved flag is trusted.
-  src/proofs/recovery.stet outlines why.
+  saved flag is trusted. src/proofs/recovery.stet outlines why.
 - Computers that are in step have the same frame. Each pulse advances it by exactly one, wrapping
   at the number of frames, and leaves them in step, until a healthy computer is corrupted.
-- No memory or message makes a computer's rules crash or hang.
+- Corrupting the faulty computer neither knocks the others out of step nor puts off that deadline.
+- No memory or message makes a pulse crash or hang.
+- The status that's chosen for a pulse's row says "in step" exactly when they are, and so does the
+  closing line. The row is given the same forged messages that the pulse delivered.
 
 The proofs take it that the pulse is shared, that a healthy computer's message reaches everyone on
-that pulse, and that a receiver knows who sent each message.
+that pulse, that a receiver knows who sent each message, and that the machine that runs the
+simulation has enough memory. They stop at the network and at those two pieces of text.
 
 ## What's only tested
-Reading the options, applying each corruption to the right memory, the five kinds of fault, and
-printing the timeline. Tests read printed timelines back, and check the promises above against them.
+- That the deadlines are as short as these rules allow. Tests pin a recovery of seven pulses with
+  four computers, one of eight with five, and the slow recovery above, which takes six.
+- Reading the options, applying each corruption to the right memory at the right pulse, and the five
+  kinds of fault.
+- The rest of the timeline: that each row is about the right pulse, its columns, who is said to
+  reset, a corruption's "but in step", and the numbers in "IN STEP after N pulses" and "within N
+  more pulses". Tests read printed timelines back, and check the promises above against them, across
+  corruptions too.
+
+## What's checked as it runs
+The limits on the options. Outside the network, an index or a sum that the compiler hasn't proved
+safe is checked too, and would stop the program. So is the count of pulses, at 2^63.
