@@ -32,6 +32,16 @@ test "scrambled computers reset, fall into step and wrap together" with scenario
   with_tool(() => { expect run_command("") == CommandResult { stdout: expected } })
 }
 
+// About one seed in 50 million does this, even with so few frames.
+test "a scramble that happens to leave them in step says so" with scenarios {
+  with_tool(() => {
+    timeline = run_command("--frames 3 --faulty 4 --seed 61536904 --pulses {each(0, 3)}").stdout
+    expect rows(timeline)[0]
+      == Row { pulse: 0, frames: [1, 1, 1], status: "scrambled, but in step" }
+    expect_recovery(timeline, 3, 4)
+  })
+}
+
 test "the seed decides the flight" with scenarios {
   with_tool(() => {
     expect run_command("--seed 2") == run_command("--seed 2")
