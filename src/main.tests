@@ -222,8 +222,7 @@ fn expect_recovery(timeline: Str, frames: Int, faulty: Int?) {
       expect row.says_in_step() or row.pulse < upset + promised
       expect_pulse(before, row, frames, row.pulse - upset)
     } else if row.strikes_only(faulty) {
-      // The first row never says whether the scramble happened to leave them in step.
-      expect row.says_in_step() == before.says_in_step() or at == 1
+      expect row.says_in_step() == before.says_in_step()
       expect row.frames == before.frames
     } else {
       upset = row.pulse
@@ -239,7 +238,7 @@ fn expect_recovery(timeline: Str, frames: Int, faulty: Int?) {
 // `elapsed` counts the pulses since a healthy computer was last corrupted.
 fn expect_pulse(before: Row, row: Row, frames: Int, elapsed: Int) {
   if before.says_in_step() or row.status == "in step" {
-    expect before.says_in_step() or before.status == "scrambled"
+    expect before.says_in_step()
     expect row.status == "in step"
     expect row.frames == before.frames.map(frame => (frame + 1) % frames)
   } else if row.says_in_step() {

@@ -42,7 +42,19 @@ pub fn heading(network: Network, fault: Fault) -> Text {
   "{text}\n\n" + line(network, "pulse", names, recipients, "verdict", "status")
 }
 
+spec fn says_in_step(status: Str) -> Bool {
+  status == "in step" or status.starts_with("IN STEP after ") or status.ends_with(", but in step")
+}
+
 fn row(pulse: Int, network: Network, sent: Str, status: Str) -> Text {
+  // Every kind of row says "in step" if the computers that it shows are.
+  proved require if network.is_in_step() { says_in_step(status) }
+
+  // None says so if they aren't. A corruption's row is let off, since it quotes the user's text.
+  proved require if says_in_step(status) {
+    network.is_in_step() or status.starts_with("CORRUPTED ")
+  }
+
   frames = healthy(network).map(index => "{network.memories[index].frame}")
   line(network, "{pulse}", cells(network, frames), sent, verdict(network), status)
 }
