@@ -28,7 +28,8 @@ SPEC.md is a short brief. These are the choices that its owner might want to mak
   place of the new one.
 - Corruptions of the same pulse strike in the order that they're written, and share a row. Those of
   pulse 0 come after the opening scramble. One that's after `--pulses` is refused.
-- A corruption's row ends with "but in step" if the healthy computers are in step after it.
+- The row of a corruption, or of the opening scramble, ends with "but in step" if the healthy
+  computers are in step after it.
 - "IN STEP after N pulses" counts from the start, or from the last corruption of a healthy computer.
   Corrupting only the faulty one doesn't start it again.
 - A frame can't be `none`, but it can be a number beyond the last frame.

@@ -65,11 +65,16 @@ fn verdict(network: Network) -> Text {
   if verdicts[0] is some(frame) { "{frame}" } else { "none" }
 }
 
-pub fn start_row(network: Network) -> Text { row(0, network, "", "scrambled") }
+fn damage_status(network: Network, damage: Str) -> Text {
+  if network.is_in_step() { "{damage}, but in step" } else { damage }
+}
+
+pub fn start_row(network: Network) -> Text {
+  row(0, network, "", damage_status(network, "scrambled"))
+}
 
 pub fn corruption_row(pulse: Int, network: Network, targets: [Text]) -> Text {
-  harmless = if network.is_in_step() { ", but in step" } else { "" }
-  row(pulse, network, "", "CORRUPTED {targets.join(" ")}{harmless}")
+  row(pulse, network, "", damage_status(network, "CORRUPTED {targets.join(" ")}"))
 }
 
 pub fn pulse_row(pulse: Int, before: Network, forged: [Message?], after: Network) -> Text {
