@@ -17,6 +17,24 @@ expect_counting() {
     }'
 }
 
+# Reads a timeline, and checks that each computer has a heading of its own, and that every cell
+# before the status ends where a heading does.
+expect_aligned() {
+  awk -v computers="$1" '
+    /\|/ {
+      rest = $0
+      sub(/[^|]*$/, "", rest)
+      for (end = 0; match(rest, /^ *[^ ]+/); rest = substr(rest, RLENGTH + 1)) {
+        end += RLENGTH
+        if (!rows) headed[end] = 1
+        if (!headed[end]) { print "out of line at pulse " $1; exit 1 }
+      }
+      # Each healthy computer has two headings, beside three others and four bars.
+      if (!rows++ && NF != 2 * (computers - 1) + 7) { print "headings run together"; exit 1 }
+    }
+    END { if (!rows) exit 1 }'
+}
+
 # The longest count wraps twice.
 "$PROGRAM" --frames 65536 --pulses 140000 --faulty 1 > timeline
 expect_counting 65536 140000 < timeline
@@ -25,6 +43,17 @@ grep -q '^100000 |' timeline
 
 "$PROGRAM" --computers 200 --pulses 20 --faulty 200 --fault lie > timeline
 expect_counting 10 20 < timeline
+
+# Columns line up on both sides of a size that needs a wider one.
+for computers in 4 99 100 999 1000; do
+  "$PROGRAM" --computers "$computers" --faulty 1 --corrupt 0:all=65535 --pulses 0 > timeline
+  expect_aligned "$computers" < timeline
+done
+
+for pulses in 9 99999 100000; do
+  "$PROGRAM" --faulty 1 --corrupt "$pulses:all" --pulses "$pulses" > timeline
+  expect_aligned 4 < timeline
+done
 
 code=0
 "$PROGRAM" --computers 3 2> error || code=$?
