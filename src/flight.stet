@@ -5,7 +5,7 @@ import ./corruption { Corruption }
 import ./faults { Fault, Saboteur }
 import ./network { Network }
 import ./noise { Noise }
-import ./timeline
+import ./timeline { Layout }
 
 // Three computers can't outvote one that lies.
 pub type ComputerCount = Int where it >= 4
@@ -22,7 +22,7 @@ pub data Plan {
 
 pub fn fly<E>(plan: Plan, write: fn([u8]) fails E) {
   // A row is given the very messages that were delivered on its pulse.
-  claim before timeline.pulse_row(_, _, shown, _) {
+  claim before Layout.pulse_row(_, _, _, shown, _) {
     last Network.pulse(_, delivered) returned _ and delivered == shown
   }
 
@@ -34,20 +34,21 @@ pub fn fly<E>(plan: Plan, write: fn([u8]) fails E) {
   lies = Noise(random.stream(plan.seed, 1), plan.frames, plan.computers)
   var saboteur = Saboteur(plan.fault, lies, network.size())
 
-  write(timeline.heading(network, plan.fault))
-  write(timeline.start_row(network))
+  layout = Layout(plan.computers, plan.pulses)
+  write(layout.heading(network, plan.fault))
+  write(layout.start_row(network))
   schedule = plan.corruptions.group_by(due => Int(due.pulse))
   for pulse in 0..=plan.pulses {
     if pulse > 0 {
       before = copy network
       saboteur.forge(network)
       network.pulse(saboteur.delivered)
-      write(timeline.pulse_row(pulse, before, saboteur.delivered, network))
+      write(layout.pulse_row(pulse, before, saboteur.delivered, network))
     }
 
     if schedule.get(pulse) is some(strikes) {
       for due in strikes { due.strike(edit network, edit radiation) }
-      write(timeline.corruption_row(pulse, network, strikes.map(due => due.target)))
+      write(layout.corruption_row(pulse, network, strikes.map(due => due.target)))
     }
   }
 

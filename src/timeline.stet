@@ -5,11 +5,18 @@ import ./computer
 import ./faults { Fault }
 import ./network { Network, recovery_pulses }
 
-// Room for the largest word or the longest heading, and a space before it.
-fn cell_width(network: Network) -> Int { max(" 65535".size, " to#{network.size()}".size) }
+pub type Layout { pulse_width: Size, cell_width: Size }
 
-fn cells(network: Network, texts: [Text]) -> Text {
-  texts.map(text => text.pad_start(cell_width(network))).join("")
+// Each column has room for its heading and its largest number, and a cell for a space before it.
+pub fn Layout.new(computers: Int, last_pulse: Int) -> Layout {
+  Layout {
+    pulse_width: max("pulse".size, "{last_pulse}".size),
+    cell_width: max(" to#{computers}".size, " 65535".size),
+  }
+}
+
+fn Layout.cells(self, texts: [Text]) -> Text {
+  texts.map(text => text.pad_start(@cell_width)).join("")
 }
 
 fn healthy(network: Network) -> List<Int> {
@@ -19,10 +26,18 @@ fn healthy(network: Network) -> List<Int> {
 fn name(index: Int) -> Text { "#{index + 1}" }
 
 // `sent` is the column of what the faulty computer proposed to each of the others, if there is one.
-fn line(network: Network, pulse: Str, frames: Str, sent: Str, verdict: Str, status: Str) -> Text {
-  width = cell_width(network) * healthy(network).size
+fn Layout.line(
+  self,
+  network: Network,
+  pulse: Str,
+  frames: Str,
+  sent: Str,
+  verdict: Str,
+  status: Str,
+) -> Text {
+  width = @cell_width * healthy(network).size
   sent_column = if network.faulty is none { "" } else { "{sent.pad_start(width)} |" }
-  "{pulse.pad_start(5)} |{frames} |{sent_column} {verdict.pad_start(7)} | {status}\n"
+  "{pulse.pad_start(@pulse_width)} |{frames} |{sent_column} {verdict.pad_start(7)} | {status}\n"
 }
 
 table describe(fault: Fault) -> Str {
@@ -33,20 +48,20 @@ table describe(fault: Fault) -> Str {
   :mixed  => "lies, repeats and loses messages"
 }
 
-pub fn heading(network: Network, fault: Fault) -> Text {
+pub fn Layout.heading(self, network: Network, fault: Fault) -> Text {
   var text = "{network.size()} computers count from 0 to {network.frames - 1}."
   if network.faulty is some(faulty) { text += " {name(faulty)} {describe(fault)}." }
 
-  names = cells(network, healthy(network).map(name))
-  recipients = cells(network, healthy(network).map(index => "to{name(index)}"))
-  "{text}\n\n" + line(network, "pulse", names, recipients, "verdict", "status")
+  names = @cells(healthy(network).map(name))
+  recipients = @cells(healthy(network).map(index => "to{name(index)}"))
+  "{text}\n\n" + @line(network, "pulse", names, recipients, "verdict", "status")
 }
 
 spec fn says_in_step(status: Str) -> Bool {
   status == "in step" or status.starts_with("IN STEP after ") or status.ends_with(", but in step")
 }
 
-fn row(pulse: Int, network: Network, sent: Str, status: Str) -> Text {
+fn Layout.row(self, pulse: Int, network: Network, sent: Str, status: Str) -> Text {
   // Every kind of row says "in step" if the computers that it shows are.
   proved require if network.is_in_step() { says_in_step(status) }
 
@@ -56,7 +71,7 @@ fn row(pulse: Int, network: Network, sent: Str, status: Str) -> Text {
   }
 
   frames = healthy(network).map(index => "{network.memories[index].frame}")
-  line(network, "{pulse}", cells(network, frames), sent, verdict(network), status)
+  @line(network, "{pulse}", @cells(frames), sent, verdict(network), status)
 }
 
 fn verdict(network: Network) -> Text {
@@ -69,20 +84,26 @@ fn damage_status(network: Network, damage: Str) -> Text {
   if network.is_in_step() { "{damage}, but in step" } else { damage }
 }
 
-pub fn start_row(network: Network) -> Text {
-  row(0, network, "", damage_status(network, "scrambled"))
+pub fn Layout.start_row(self, network: Network) -> Text {
+  @row(0, network, "", damage_status(network, "scrambled"))
 }
 
-pub fn corruption_row(pulse: Int, network: Network, targets: [Text]) -> Text {
-  row(pulse, network, "", damage_status(network, "CORRUPTED {targets.join(" ")}"))
+pub fn Layout.corruption_row(self, pulse: Int, network: Network, targets: [Text]) -> Text {
+  @row(pulse, network, "", damage_status(network, "CORRUPTED {targets.join(" ")}"))
 }
 
-pub fn pulse_row(pulse: Int, before: Network, forged: [Message?], after: Network) -> Text {
+pub fn Layout.pulse_row(
+  self,
+  pulse: Int,
+  before: Network,
+  forged: [Message?],
+  after: Network,
+) -> Text {
   sent = healthy(after).map(index => {
     if forged[index] is some(message) { "{message.proposal}" } else { "lost" }
   })
 
-  row(pulse, after, cells(after, sent), status(before, after))
+  @row(pulse, after, @cells(sent), status(before, after))
 }
 
 fn status(before: Network, after: Network) -> Text {

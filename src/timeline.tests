@@ -1,5 +1,6 @@
 import ./computer { Memory }
 
+const layout = Layout(4, 1)
 const silence: List<Message?> = [none, none, none, none]
 
 fn counting() -> Network {
@@ -9,7 +10,7 @@ fn counting() -> Network {
 fn next_row(before: Network) -> Text {
   var after = copy before
   after.pulse(silence)
-  pulse_row(1, before, silence, after)
+  layout.pulse_row(1, before, silence, after)
 }
 
 test "a wrap isn't shown as a reset" {
@@ -24,7 +25,7 @@ test "a row names the computers that reset" {
   }
 
   expect next_row(network) == "    1 |     7     0     0     7 |       5 | #2 #3 reset\n"
-  expect start_row(network) == "    0 |     6     6     6     6 |   split | scrambled\n"
+  expect layout.start_row(network) == "    0 |     6     6     6     6 |   split | scrambled\n"
 }
 
 test "any one healthy computer can split the verdict" {
@@ -39,7 +40,7 @@ test "a row shows what the faulty computer sent to each peer, in place of its fr
   forged: List<Message?> = [lie, lie, none, Message { ..lie, proposal: 3 }]
   var after = copy before
   after.pulse(forged)
-  expect heading(before, :lie) + pulse_row(1, before, forged, after) == """
+  expect layout.heading(before, :lie) + layout.pulse_row(1, before, forged, after) == """
     4 computers count from 0 to 9. #2 lies.
 
     pulse |    #1    #3    #4 |  to#1  to#3  to#4 | verdict | status

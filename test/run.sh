@@ -38,6 +38,8 @@ expect_aligned() {
 # The longest count wraps twice.
 "$PROGRAM" --frames 65536 --pulses 140000 --faulty 1 > timeline
 expect_counting 65536 140000 < timeline
+
+# Its pulse column has room for the last pulse from the start.
 grep -q '^ 99999 |' timeline
 grep -q '^100000 |' timeline
 
