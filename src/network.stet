@@ -27,6 +27,9 @@ pub type Network {
 // Whatever their memory held, and whatever was forged since, the healthy computers recover in time.
 pub proof fn recovers(network: Network) {
   claim if network.quiet_pulses >= recovery_pulses(network.size()) { network.is_in_step() }
+
+  // README.md's deadline is written out, so that raising the code's can't weaken the promise.
+  claim recovery_pulses(network.size()) <= 7 + network.memories.size % 2
 }
 
 pub fn Network.new(frames: FrameCount, faulty: Size?, take memories: List<Memory>) -> Network {
@@ -99,6 +102,16 @@ pub fn Network.pulse(edit self, forged: [Message?]) {
     @is_in_step() and every index in 0..@memories.size {
       not @is_healthy(index)
         or @memories[index].frame == ((old @memories)[index].frame + 1) % @frames
+    }
+  }
+
+  // Nor is `is_in_step` slow to notice: it holds as soon as they've advanced together once. A wrap
+  // is left out, since a computer may have reached that 0 by a reset.
+  claim every frame: Word {
+    if 0 < frame < @frames
+        and have_frame(old @memories, @faulty, frame - 1)
+        and have_frame(@memories, @faulty, frame) {
+      @is_in_step()
     }
   }
 

@@ -130,6 +130,13 @@ fn status(before: Network, after: Network) -> Text {
 pub fn ending(network: Network) -> Text {
   claim (result == "\nThe healthy computers are in step.\n") == network.is_in_step()
 
+  // Otherwise it gives the time that's left until the proved deadline, which hasn't come yet.
+  claim if not network.is_in_step() {
+    Size.of(7 + network.memories.size % 2 - network.quiet_pulses) is some(pulses)
+      and pulses > 0
+      and result.ends_with(" within {pulses.with_noun("more pulse", "more pulses")}.\n")
+  }
+
   if network.is_in_step() { return "\nThe healthy computers are in step.\n" }
   left = recovery_pulses(network.size()) - network.quiet_pulses
   "\nThe healthy computers will be in step within {left.with_noun("more pulse", "more pulses")}.\n"
