@@ -3,13 +3,18 @@
 ## Open questions
 SPEC.md is a short brief. These are the choices that its owner might want to make differently.
 
-- **How many computers?** The user chooses, from 4 up. Three can't outvote one that lies.
+- **How many computers?** The user chooses, from 4 up. Three can't outvote one that lies. There's no
+  upper limit, so a mistyped number can use up the machine's memory. Should there be one?
 - **Where does the count wrap?** The user chooses, from 3 to 65,536 frames. A frame is a 16-bit
-  word, and the reset rule needs three different frames.
+  word, and with two frames a liar could keep these rules from ever recovering.
 - **What is "memory"?** All that a computer keeps between pulses. Its program, the number of frames
   and the wiring that tells it who sent a message are fixed, and can't be corrupted.
 - **Is a corrupted computer faulty?** No. It still follows the rules, so it counts as healthy.
   Corrupting it starts a new recovery, in which the other computers may reset too.
+- **When has recovery finished?** When their memory shows it, as README.md defines "in step". Going
+  by the frames alone could be a pulse sooner, but the timeline would have to look ahead.
+- **Should a second `--faulty` be refused?** The last one wins, as with every option but `--corrupt`.
+  So `--faulty 1 --faulty 2` leaves computer 1 healthy, and the heading names only computer 2.
 
 ## Rules that must always hold
 1. However their memory is scrambled, the healthy computers get back in step within a fixed number
@@ -32,6 +37,7 @@ SPEC.md is a short brief. These are the choices that its owner might want to mak
   computers are in step after it.
 - "IN STEP after N pulses" counts from the start, or from the last corruption of a healthy computer.
   Corrupting only the faulty one doesn't start it again.
+- A row that says "IN STEP" doesn't name a computer that reset just as the count wrapped to 0.
 - A frame can't be `none`, but it can be a number beyond the last frame.
 - `--fault` is refused without `--faulty`.
 - A flight that ends during a recovery says how many more pulses that could take.

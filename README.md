@@ -30,8 +30,11 @@ frame is overwritten just after pulse 6:
 
 Each row has the healthy computers' frames, the frame that the faulty one proposed to each of them,
 and the verdict of the agreement that just ended. A verdict is `none` if no frame had a majority, and
-`split` if the healthy computers hold different ones. Equal frames still count as `recovering` while
-the agreement that's under way isn't known to be safe, as at pulse 7.
+`split` if the healthy computers hold different ones.
+
+Equal frames aren't enough to be *in step*, as pulse 7 shows. Each healthy computer also has to have
+heard them all propose the frame before, and be ready to accept that as its next verdict. So the
+timeline can say "in step" a pulse after the frames came together for good.
 
 ## Options
 Every flight starts with all memory scrambled.
@@ -41,7 +44,7 @@ Every flight starts with all memory scrambled.
 | `--corrupt PULSE:WHO[.PART][=VALUE]` | Overwrites memory just after that pulse, and may be repeated. WHO is a computer's number or `all`. PART is `frame`, `verdict`, `heard`, or `heardN` for what it heard from computer N. VALUE is 0 to 65535, or `none`. With no PART it strikes every part, and with no VALUE it writes noise. |
 | `--faulty N` | The computer whose messages go wrong. By default there's none. |
 | `--fault NAME` | `lie` makes up numbers for each peer, `mirror` sends each peer's own message back, `repeat` delivers old messages, `vanish` loses half of them, and `mixed`, the default, does all four. |
-| `--computers N` | At least 4, which is the default. A pulse takes time in proportion to the cube of N: about 4 seconds for 1,000. |
+| `--computers N` | At least 4, which is the default. A pulse takes time in proportion to the cube of N: about 5 seconds for 1,000. Memory grows with its square, and 10,000 need 300 MB just to start. |
 | `--frames N` | The count wraps to 0 after N frames. It's 3 to 65536, and 10 by default. |
 | `--pulses N` | The last pulse. By default it's 12 after the last corruption. |
 | `--seed N` | The same options and seed give the same flight. |
@@ -50,7 +53,8 @@ Every flight starts with all memory scrambled.
     tmp/main --corrupt 6:all.verdict=1 --corrupt 6:all.heard=2 # a false past that all agree on
     tmp/main --faulty 4 --fault lie --frames 4 --seed 2496     # a slow recovery
 
-It exits with 0 when it has printed a timeline, and with 2 for a mistake in the options.
+It exits with 0 when it has printed a timeline, with 1 if that couldn't be written, and with 2 for a
+mistake in the options. A closed pipe ends it quietly, with 141.
 
 ## The rules that each computer follows
 A computer remembers only its frame, the proposals that it last heard, and the last verdict.
@@ -69,8 +73,9 @@ These hold for the network that the command runs (src/network.stet), with any al
 computers and frames, any contents of memory, and any messages from one faulty computer.
 
 - On each pulse, every computer receives each healthy computer's message, and whatever was forged
-  for it in place of the faulty one's. Its new memory is what the rules make of those messages and
-  its own memory, and nothing else. Its new frame is the one that the three steps above give.
+  for it in place of the faulty one's. Its new memory depends on those messages, its own memory and
+  the number of frames, and nothing else. A healthy computer's new frame is the one that the three
+  steps above give for its verdict.
 - Seven pulses after the start, or after a healthy computer was last corrupted, the healthy computers
   are in step. With an odd number of computers it's eight. Nothing is assumed of their memory, so no
   saved flag is trusted. src/proofs/recovery.stet outlines why.
@@ -78,22 +83,28 @@ computers and frames, any contents of memory, and any messages from one faulty c
   at the number of frames, and leaves them in step, until a healthy computer is corrupted.
 - Corrupting the faulty computer neither knocks the others out of step nor puts off that deadline.
 - No memory or message makes a pulse crash or hang.
-- The status that's chosen for a pulse's row says "in step" exactly when they are, and so does the
-  closing line. The row is given the same forged messages that the pulse delivered.
+- If the healthy computers all go from one frame to the next, other than by wrapping, they're in
+  step.
+- The status that's chosen for a row says "in step" whenever they are. The opening row's and a
+  pulse's say so only then. A pulse's row is given the same forged messages that were delivered.
+- The closing line says that they're in step exactly when they are, and otherwise gives the pulses
+  that are left until the deadline.
 
 The proofs take it that the pulse is shared, that a healthy computer's message reaches everyone on
 that pulse, that a receiver knows who sent each message, and that the machine that runs the
-simulation has enough memory. They stop at the network and at those two pieces of text.
+simulation has enough memory. They stop at the network and at those pieces of text.
 
 ## What's only tested
 - That the deadlines are as short as these rules allow. Tests pin a recovery of seven pulses with
   four computers, one of eight with five, and the slow recovery above, which takes six.
+- That a verdict is exactly the majority described above, when the healthy computers weren't
+  unanimous. Flights of four to nine computers are compared with a plain model of the rules.
 - Reading the options, applying each corruption to the right memory at the right pulse, and the five
   kinds of fault.
 - The rest of the timeline: that each row is about the right pulse, its columns, who is said to
-  reset, a corruption's "but in step", and the numbers in "IN STEP after N pulses" and "within N
-  more pulses". Tests read printed timelines back, and check the promises above against them, across
-  corruptions too.
+  reset, that a corruption's row says "but in step" only when they are, and the number in "IN STEP
+  after N pulses". Tests read printed timelines back, and check the promises above against them,
+  across corruptions too.
 
 ## What's checked as it runs
 The limits on the options. Outside the network, an index or a sum that the compiler hasn't proved

@@ -3,8 +3,9 @@
 // whether its memory is sound.
 import ./agreement { Message, Word }
 
-// How many frames there are before the count wraps. With two, a count that's stuck at 0 would look
-// just like one that has advanced two frames since each verdict.
+// How many frames there are before the count wraps. With two, half of the healthy computers could
+// always be at 0 while the rest are at 1, and a liar that proposed 0 would keep them from
+// resetting.
 pub type FrameCount = Int where 3 <= it <= 65_536
 
 // All that a computer keeps between pulses. It has no `where` or claim, as radiation obeys neither.
@@ -38,7 +39,7 @@ pub fn next_frame(frame: Word, previous: Word?, verdict: Word?, frames: FrameCou
   // Whatever its memory held, a computer names a real frame after one pulse.
   claim result < frames
 
-  // It resets when the timeline says that it does, and otherwise it counts on.
+  // It resets when it must, and otherwise it counts on.
   claim if must_reset(previous, verdict, frames) {
     result == 0
   } else {
