@@ -1,20 +1,7 @@
 # Notes
 
 ## Open questions
-SPEC.md is a short brief. These are the choices that its owner might want to make differently.
-
-- **How many computers?** The user chooses, from 4 up. Three can't outvote one that lies. There's no
-  upper limit, so a mistyped number can use up the machine's memory. Should there be one?
-- **Where does the count wrap?** The user chooses, from 3 to 65,536 frames. A frame is a 16-bit
-  word, and with two frames a liar could keep these rules from ever recovering.
-- **What is "memory"?** All that a computer keeps between pulses. Its program, the number of frames
-  and the wiring that tells it who sent a message are fixed, and can't be corrupted.
-- **Is a corrupted computer faulty?** No. It still follows the rules, so it counts as healthy.
-  Corrupting it starts a new recovery, in which the other computers may reset too.
-- **When has recovery finished?** When their memory shows it, as README.md defines "in step". Going
-  by the frames alone could be a pulse sooner, but the timeline would have to look ahead.
-- **Should a second `--faulty` be refused?** The last one wins, as with every option but `--corrupt`.
-  So `--faulty 1 --faulty 2` leaves computer 1 healthy, and the heading names only computer 2.
+None.
 
 ## Rules that must always hold
 1. However their memory is scrambled, the healthy computers get back in step within a fixed number
@@ -25,10 +12,18 @@ SPEC.md is a short brief. These are the choices that its owner might want to mak
 4. Recovery trusts nothing that's saved: no value in any memory can stop it.
 5. A computer decides from its own memory and its messages alone. It never knows who is faulty.
 6. The timeline says "in step" only when they are, and will stay so until memory is corrupted again.
+7. No option that the user gives is silently dropped. Each but `--corrupt` is refused if it's given
+   twice, even with the same value or in another spelling.
+8. More than 1,000 computers are refused before any work is done.
 
 ## Other rules
+- Memory is all that a computer keeps between pulses. Its program, the number of frames and the
+  wiring that tells it who sent a message are fixed, and can't be corrupted.
+- A corrupted computer still follows the rules, so it counts as healthy. Corrupting it starts a new
+  recovery, in which the other computers may reset too.
 - The same computer is faulty for the whole flight. It follows the rules and hears itself correctly,
   and the fault is in what its peers receive.
+- A lie makes up an echo, a number or none, for every computer, however many there are.
 - A link delivers at most one message per pulse, so a repeated message is an old one that arrives in
   place of the new one.
 - Corruptions of the same pulse strike in the order that they're written, and share a row. Those of
