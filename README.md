@@ -44,7 +44,7 @@ Every flight starts with all memory scrambled.
 | `--corrupt PULSE:WHO[.PART][=VALUE]` | Overwrites memory just after that pulse, and may be repeated. WHO is a computer's number or `all`. PART is `frame`, `verdict`, `heard`, or `heardN` for what it heard from computer N. VALUE is 0 to 65535, or `none`. With no PART it strikes every part, and with no VALUE it writes noise. |
 | `--faulty N` | The computer whose messages go wrong. By default there's none. |
 | `--fault NAME` | `lie` makes up numbers for each peer, `mirror` sends each peer's own message back, `repeat` delivers old messages, `vanish` loses half of them, and `mixed`, the default, does all four. |
-| `--computers N` | At least 4, which is the default. A pulse takes time in proportion to the cube of N: about 5 seconds for 1,000. Memory grows with its square, and 10,000 need 300 MB just to start. |
+| `--computers N` | It's 4 to 1000, and 4 by default. A pulse takes time in proportion to the cube of N: about 5 seconds for 1,000. |
 | `--frames N` | The count wraps to 0 after N frames. It's 3 to 65536, and 10 by default. |
 | `--pulses N` | The last pulse. By default it's 12 after the last corruption. |
 | `--seed N` | The same options and seed give the same flight. |

@@ -7,8 +7,10 @@ import ./network { Network }
 import ./noise { Noise }
 import ./timeline { Layout }
 
-// Three computers can't outvote one that lies.
-pub type ComputerCount = Int where it >= 4
+pub const min_computers = 4     // Three can't outvote one that lies.
+pub const max_computers = 1000  // Memory grows with the square, so a slip could use it all up.
+
+pub type ComputerCount = Int where min_computers <= it <= max_computers
 
 pub data Plan {
   computers: ComputerCount,

@@ -4,7 +4,7 @@ import io
 import ./computer { FrameCount }
 import ./corruption { Corruption }
 import ./faults { Fault }
-import ./flight { ComputerCount, Plan }
+import ./flight { ComputerCount, Plan, max_computers, min_computers }
 import ./network
 
 // By default, a flight lasts long enough to show the slowest recovery and a little counting.
@@ -58,8 +58,19 @@ fn Options.plan(self) -> Plan {
   }
 }
 
+fn read_options() -> Options {
+  cli.read<Options>("recount") catch e {
+    // If the number doesn't even fit an Int, cli's own message leaves out the limits.
+    if e.reason is :invalid and e.name == "--computers" {
+      fail cli.invalid("recount", "--computers must be {min_computers} to {max_computers}")
+    }
+
+    fail e
+  }
+}
+
 fn main() -> u8 {
-  plan = cli.read<Options>("recount").plan() catch e { return cli.report(e) }
+  plan = read_options().plan() catch e { return cli.report(e) }
   io.with_stdout(write => flight.fly(plan, write)) catch e {
     return io.report(1, "recount: the timeline is incomplete: {e}")
   }

@@ -51,9 +51,37 @@ test "the seed decides the flight" with scenarios {
 
 test "a network that the rules don't cover is refused" with scenarios {
   with_tool(() => {
-    expect run_command("--computers 3") == refusal("--computers must be at least 4")
+    expect run_command("--computers 3") == refusal("--computers must be 4 to 1000")
     expect run_command("--frames 2") == refusal("--frames must be 3 to 65536")
     expect run_command("--frames 65537") == refusal("--frames must be 3 to 65536")
+  })
+}
+
+test "more than 1,000 computers are refused, however many digits that takes" with scenarios {
+  options = each(
+    "--computers 1001 --pulses 0",
+    "--computers=40000",
+    "--computers 9223372036854775807",
+    "--computers 9223372036854775808",
+    "--computers {"9".repeat(50)}",
+    "--faulty 9000000000000000000 --computers 9000000000000000000",
+  )
+
+  with_tool(() => {
+    expect run_command(options) == refusal("--computers must be 4 to 1000")
+  })
+}
+
+test "other mistakes aren't blamed on the number of computers" with scenarios {
+  with_tool(() => {
+    expect run_command("--computers many") == refusal("--computers has to be an integer")
+    expect run_command("--seed 9223372036854775808") == refusal("--seed is out of range")
+  })
+}
+
+test "the help gives the limits on computers" with scenarios {
+  with_tool(() => {
+    expect run_command("--help").stdout.contains("how many computers there are (4 to 1000)")
   })
 }
 
@@ -61,7 +89,9 @@ test "the faulty computer has to exist" with scenarios {
   with_tool(() => {
     expect run_command("--faulty 0") == refusal("--faulty isn't one of the computers")
     expect run_command("--faulty 5") == refusal("--faulty isn't one of the computers")
-    expect run_command("--faulty 9000000000000000000 --computers 9000000000000000000")
+    expect run_command("--computers 1000 --faulty 1001")
+      == refusal("--faulty isn't one of the computers")
+    expect run_command("--computers 1000 --faulty 9000000000000000000")
       == refusal("--faulty isn't one of the computers")
     expect run_command("--fault lie") == refusal("--fault needs --faulty")
   })

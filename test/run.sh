@@ -57,10 +57,13 @@ for pulses in 9 99999 100000; do
   expect_aligned 4 < timeline
 done
 
-code=0
-"$PROGRAM" --computers 3 2> error || code=$?
-[ "$code" = 2 ]
-grep -q 'at least 4' error
+for computers in 3 1001; do
+  code=0
+  "$PROGRAM" --computers "$computers" --pulses 0 > timeline 2> error || code=$?
+  [ "$code" = 2 ]
+  [ ! -s timeline ]
+  grep -q -e '--computers must be 4 to 1000' error
+done
 
 # A timeline that can't be written is a failure.
 if [ -w /dev/full ]; then
