@@ -37,7 +37,8 @@ heard them all propose the frame before, and be ready to accept that as its next
 timeline can say "in step" a pulse after the frames came together for good.
 
 ## Options
-Every flight starts with all memory scrambled.
+Every flight starts with all memory scrambled. Only `--corrupt` may be repeated. Any other option is
+refused if it's given twice, even with the same value.
 
 | Option | Meaning |
 |-|-|

@@ -59,7 +59,7 @@ fn Options.plan(self) -> Plan {
 }
 
 fn read_options() -> Options {
-  cli.read<Options>("recount") catch e {
+  cli.read<Options>("recount", reject_repeats: true) catch e {
     // If the number doesn't even fit an Int, cli's own message leaves out the limits.
     if e.reason is :invalid and e.name == "--computers" {
       fail cli.invalid("recount", "--computers must be {min_computers} to {max_computers}")

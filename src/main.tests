@@ -97,6 +97,55 @@ test "the faulty computer has to exist" with scenarios {
   })
 }
 
+test "a second option doesn't replace the first" with scenarios {
+  (options, name) = each(
+    ("--faulty 1 --faulty 2", "--faulty"),
+    ("--faulty 1 --fault lie --fault vanish", "--fault"),
+    ("--seed 3 --pulses 2 --seed=3", "--seed"),
+    ("--seed oops --seed 3", "--seed"),
+    ("--computers 40000 --computers 4", "--computers"),
+  )
+
+  with_tool(() => {
+    expect run_command(options) == refusal("{name} was given twice")
+  })
+}
+
+test "an option can't be repeated with the same value, in either spelling" with scenarios {
+  once = "--faulty=1 --fault=mixed --computers=4 --frames=10 --pulses=12 --seed=1"
+  option = each(once.words().list())
+  first = each(once, once.replace("=", " "))
+  second = each(option, option.replace("=", " "))
+  with_tool(() => {
+    expect run_command(first).exit_code == 0
+    expect run_command("{first} {second}") == refusal("{option.cut('=').0} was given twice")
+  })
+}
+
+test "a corruption may be repeated, even with the same text" with scenarios {
+  expected = """
+    4 computers count from 0 to 9.
+
+    pulse |    #1    #2    #3    #4 | verdict | status
+        0 |     5     0     3     5 |   split | scrambled
+        0 |     0     0     0     0 |       0 | CORRUPTED all=0
+        1 |     1     1     1     1 |       0 | IN STEP after 1 pulse
+        2 |     2     2     2     2 |       0 | in step
+        2 |     2     7     2     2 |       0 | CORRUPTED 2.frame=7 2.frame=7
+        3 |     3     3     3     3 |       1 | recovering
+        4 |     4     4     4     4 |       2 | IN STEP after 2 pulses
+        5 |     5     5     5     5 |       3 | in step
+
+    The healthy computers are in step.
+
+    """
+  again = each("--corrupt 2:2.frame=7", "--corrupt=2:2.frame=7")
+  with_tool(() => {
+    expect run_command("--corrupt 0:all=0 --corrupt 2:2.frame=7 {again} --pulses 5")
+      == CommandResult { stdout: expected }
+  })
+}
+
 test "a corruption that can't happen is refused" with scenarios {
   with_tool(() => {
     expect run_command("--corrupt 6:9")
