@@ -88,6 +88,7 @@ computers and frames, any contents of memory, and any messages from one faulty c
   step.
 - The status that's chosen for a row says "in step" whenever they are. The opening row's and a
   pulse's say so only then. A pulse's row is given the same forged messages that were delivered.
+- With `--fault lie`, each peer gets a message on every pulse, with an echo for every computer.
 - The closing line says that they're in step exactly when they are, and otherwise gives the pulses
   that are left until the deadline.
 
@@ -101,7 +102,7 @@ simulation has enough memory. They stop at the network and at those pieces of te
 - That a verdict is exactly the majority described above, when the healthy computers weren't
   unanimous. Flights of four to nine computers are compared with a plain model of the rules.
 - Reading the options, applying each corruption to the right memory at the right pulse, and the five
-  kinds of fault.
+  kinds of fault. That includes a lie's echoes being made up, since the proof only counts them.
 - The rest of the timeline: that each row is about the right pulse, its columns, who is said to
   reset, that a corruption's row says "but in step" only when they are, and the number in "IN STEP
   after N pulses". Tests read printed timelines back, and check the promises above against them,

@@ -25,6 +25,9 @@ pub fn Saboteur.new(fault: Fault, noise: Noise, computers: Size) -> Saboteur {
 
 // Sets `delivered` for the network's next pulse.
 pub fn Saboteur.forge(edit self, network: Network) {
+  // Under any fault, lies are made up for a network of this very size.
+  proved require @noise.computers == network.size()
+
   faulty = network.faulty else return
   honest = network.memories[faulty].message()
   for receiver in 0..network.size() {
@@ -44,6 +47,12 @@ fn Saboteur.tamper(
   network: Network,
   receiver: Size,
 ) -> Message? {
+  proved require @noise.computers == network.size()
+
+  // A lie has an echo for every computer. A mixed fault gets its lies from here too.
+  claim if fault is :lie { result is some(lie) and lie.echoes.size == network.size() }
+  claim @noise.computers == old @noise.computers
+
   match fault {
     :lie => @noise.memory().message()
     :mirror => network.memories[receiver].message()

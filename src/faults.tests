@@ -26,6 +26,24 @@ test "a liar tells its peers different things, in both rounds" {
   }
 }
 
+// The claims only count a lie's echoes, so padding them with none would satisfy those.
+test "a liar makes up numbers and gaps for every computer" {
+  (computers, pulses) = each((4, 100), (5, 100), (9, 50), (300, 1))
+  memory = Memory { frame: 0, heard: List.filled(computers, 0), verdict: 0 }
+  network = Network(10, 0, List.filled(computers, memory))
+  var saboteur = Saboteur(:lie, Noise(random.new(1), 10, computers), computers)
+  var lies = List<Message?>()
+  for _ in 0..pulses {
+    saboteur.forge(network)
+    lies.extend(saboteur.delivered[1..])
+  }
+
+  for proposer in 0..computers {
+    echoes = Set.of(lies.map(lie => agreement.echo_of(lie, proposer)))
+    expect echoes.has(none) and every frame in 0..10 { echoes.has(u16(frame)) }
+  }
+}
+
 test "a mirror tells each peer its own frame" {
   for sent in proposals(:mirror) { expect sent == [0, 1, 2] }
 }

@@ -28,6 +28,15 @@ pub fn fly<E>(plan: Plan, write: fn([u8]) fails E) {
     last Network.pulse(_, delivered) returned _ and delivered == shown
   }
 
+  // A liar gives each of its peers an echo for every computer, however many there are.
+  claim before Network.pulse(_, delivered) {
+    if plan.fault is :lie and plan.faulty is some(liar) {
+      every receiver in 0..plan.computers {
+        receiver == liar or (delivered[receiver] is some(lie) and lie.echoes.size == plan.computers)
+      }
+    }
+  }
+
   var radiation = Noise(random.stream(plan.seed, 0), plan.frames, plan.computers)
   var memories = List<Memory>()
   for _ in 0..plan.computers { memories.push(radiation.memory()) }

@@ -173,6 +173,26 @@ test "one bad frame, with a liar's help, makes everyone reset and recover" with 
   })
 }
 
+test "five computers recover from lies about all five" with scenarios {
+  expected = """
+    5 computers count from 0 to 9. #1 lies.
+
+    pulse |    #2    #3    #4    #5 |  to#2  to#3  to#4  to#5 | verdict | status
+        0 |     4  1235     6     5 |                         |   split | scrambled
+        1 |     0     0     0     0 |     8     5     9     2 |    none | all reset
+        2 |     0     0     0     0 |     9     4     1 43184 |    none | all reset
+        3 |     1     1     1     1 |     6     2 61341     2 |       0 | IN STEP after 3 pulses
+        4 |     2     2     2     2 | 65323     4 14829     5 |       0 | in step
+
+    The healthy computers are in step.
+
+    """
+  with_tool(() => {
+    expect run_command("--computers 5 --faulty 1 --fault lie --pulses 4")
+      == CommandResult { stdout: expected }
+  })
+}
+
 test "README.md's slow recovery takes six pulses" with scenarios {
   expected = """
         0 |     0     0     0 |                   |   split | scrambled

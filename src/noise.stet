@@ -3,7 +3,7 @@ import random
 import ./agreement { Word }
 import ./computer { FrameCount, Memory }
 
-pub type Noise { rng: random.Rng, frames: FrameCount, computers: Int }
+pub type Noise { rng: random.Rng, frames: FrameCount, pub readonly computers: Int }
 
 pub fn Noise.new(rng: random.Rng, frames: FrameCount, computers: Int) -> Noise {
   Noise { rng, frames, computers }
