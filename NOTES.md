@@ -12,9 +12,14 @@ None.
 4. Recovery trusts nothing that's saved: no value in any memory can stop it.
 5. A computer decides from its own memory and its messages alone. It never knows who is faulty.
 6. The timeline says "in step" only when they are, and will stay so until memory is corrupted again.
-7. No option that the user gives is silently dropped. Each but `--corrupt` is refused if it's given
-   twice, even with the same value or in another spelling.
+7. No option that the user gives is silently dropped. Each but `--corrupt`, `--send` and `--explain`
+   is refused if it's given twice, even with the same value or in another spelling.
 8. More than 1,000 computers are refused before any work is done.
+9. What the user scripts is exactly what arrives, at those computers on those pulses. It changes none
+   of the seed's random choices.
+10. An explanation shows the very messages that the computer decided from, and the step that it
+    really took. Asking for one changes no other line.
+11. No script puts off recovery past the deadline, or knocks the healthy computers out of step.
 
 ## Other rules
 - Memory is all that a computer keeps between pulses. Its program, the number of frames and the
@@ -22,8 +27,13 @@ None.
 - A corrupted computer still follows the rules, so it counts as healthy. Corrupting it starts a new
   recovery, in which the other computers may reset too.
 - The same computer is faulty for the whole flight. It follows the rules and hears itself correctly,
-  and the fault is in what its peers receive.
-- A lie makes up an echo, a number or none, for every computer, however many there are.
+  and the fault is in what its peers receive. So a send changes only what they receive, and the
+  *honest* message is the one in its memory, even if that was corrupted.
+- A lie makes up an echo, a number or none, for every computer, however many there are. A send may
+  then edit that message, or lose it.
+- The N of a send's `echoN` may be any computer, even the faulty one or the receiver.
+- A send of `lost` discards the earlier edits of that message, since the next starts from the honest
+  one.
 - A link delivers at most one message per pulse, so a repeated message is an old one that arrives in
   place of the new one.
 - Corruptions of the same pulse strike in the order that they're written, and share a row. Those of
@@ -31,7 +41,11 @@ None.
 - The row of a corruption, or of the opening scramble, ends with "but in step" if the healthy
   computers are in step after it.
 - "IN STEP after N pulses" counts from the start, or from the last corruption of a healthy computer.
-  Corrupting only the faulty one doesn't start it again.
+  Neither a send nor corrupting only the faulty one starts it again.
+- An explanation says "goes from 0 to 1" whenever a computer at frame 0 accepts a verdict, whichever
+  that is. A wrap is "goes to 0", and not a reset.
+- An explanation never makes a flight longer. A range of pulses that ends after the flight does is
+  refused whole, for a send too.
 - A row that says "IN STEP" doesn't name a computer that reset just as the count wrapped to 0.
 - A frame can't be `none`, but it can be a number beyond the last frame.
 - `--fault` is refused without `--faulty`.
