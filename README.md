@@ -37,17 +37,18 @@ heard them all propose the frame before, and be ready to accept that as its next
 timeline can say "in step" a pulse after the frames came together for good.
 
 ## Options
-Every flight starts with all memory scrambled. Only `--corrupt` may be repeated. Any other option is
-refused if it's given twice, even with the same value.
+Every flight starts with all memory scrambled. Only `--corrupt` and `--send` may be repeated. Any
+other option is refused if it's given twice, even with the same value.
 
 | Option | Meaning |
 |-|-|
 | `--corrupt PULSE:WHO[.PART][=VALUE]` | Overwrites memory just after that pulse, and may be repeated. WHO is a computer's number or `all`. PART is `frame`, `verdict`, `heard`, or `heardN` for what it heard from computer N. VALUE is 0 to 65535, or `none`. With no PART it strikes every part, and with no VALUE it writes noise. |
 | `--faulty N` | The computer whose messages go wrong. By default there's none. |
-| `--fault NAME` | `lie` makes up numbers for each peer, `mirror` sends each peer's own message back, `repeat` delivers old messages, `vanish` loses half of them, and `mixed`, the default, does all four. |
+| `--fault NAME` | `lie` makes up numbers for each peer, `mirror` sends each peer's own message back, `repeat` delivers old messages, `vanish` loses half of them, and `mixed`, the default, does all four. With a `--send` there's no default. |
+| `--send PULSES:WHO[.PART]=VALUE` | Sets what WHO receives from the faulty computer on those pulses, and may be repeated. It needs `--faulty`. See below. |
 | `--computers N` | It's 4 to 1000, and 4 by default. A pulse takes time in proportion to the cube of N: about 5 seconds for 1,000. |
 | `--frames N` | The count wraps to 0 after N frames. It's 3 to 65536, and 10 by default. |
-| `--pulses N` | The last pulse. By default it's 12 after the last corruption. |
+| `--pulses N` | The last pulse. By default it's 12 after the last corruption or send. |
 | `--seed N` | The same options and seed give the same flight. |
 
     tmp/main --faulty 1 --corrupt 6:all                        # scramble everything again
@@ -56,6 +57,41 @@ refused if it's given twice, even with the same value.
 
 It exits with 0 when it has printed a timeline, with 1 if that couldn't be written, and with 2 for a
 mistake in the options. A closed pipe ends it quietly, with 141.
+
+## Scripting the faulty computer
+In `--send PULSES:WHO[.PART]=VALUE`:
+
+- PULSES is a pulse from 1, or a rising range such as `3-9`, with both ends included. None may come
+  after the flight's last.
+- WHO is a healthy computer's number, or `all` for every healthy one.
+- PART is `frame` for the proposal, `echoN` for the echo about computer N, or `echo` for every echo.
+  With no PART it sets them all.
+- VALUE is 0 to 65535, `none` for echoes only, or `lost`, with no PART, for no message.
+
+Sends edit what `--fault` would deliver, in the order that they're written, and change none of the
+seed's random choices. Editing a lost message starts from the honest one. With no `--fault`,
+everything else is delivered honestly. `repeat` repeats what a link last delivered, scripted or not,
+and is honest after a loss.
+
+This attack only loses four messages, and makes a recovery take the full seven pulses:
+
+    $ tmp/main --faulty 4 --corrupt 0:all=0 --corrupt 0:1.heard=1 --corrupt 0:all.frame=1 \
+        --send 1:3=lost --send 4:all=lost --pulses 8
+    4 computers count from 0 to 9. #4 follows a script.
+
+    pulse |    #1    #2    #3 |  to#1  to#2  to#3 | verdict | status
+        0 |     5     0     3 |                   |   split | scrambled
+        0 |     1     1     1 |                   |       0 | CORRUPTED all=0 1.heard=1 all.frame=1
+        1 |     2     2     0 |     1     1  lost |   split | #3 reset
+        2 |     3     3     0 |     2     2     2 |       1 | #3 reset
+        3 |     4     4     1 |     3     3     3 |       2 | recovering
+        4 |     5     5     5 |  lost  lost  lost |       3 | recovering
+        5 |     0     0     0 |     5     5     5 |    none | all reset
+        6 |     0     0     0 |     0     0     0 |       5 | all reset
+        7 |     1     1     1 |     0     0     0 |       0 | IN STEP after 7 pulses
+        8 |     2     2     2 |     1     1     1 |       0 | in step
+
+    The healthy computers are in step.
 
 ## The rules that each computer follows
 A computer remembers only its frame, the proposals that it last heard, and the last verdict.

@@ -3,6 +3,7 @@
 import ./agreement { Message }
 import ./network { Network }
 import ./noise { Noise }
+import ./script { Send }
 
 pub type Fault =
   | lie     // Each peer gets different made-up numbers.
@@ -14,12 +15,12 @@ pub type Fault =
 const simple_faults: List<Fault> = [:lie, :mirror, :repeat, :vanish]
 
 pub type Saboteur {
-  fault: Fault,
+  fault: Fault?,  // With none, the links are honest unless they're scripted.
   noise: Noise,
   pub readonly delivered: List<Message?>,  // What each computer last got from the faulty one.
 }
 
-pub fn Saboteur.new(fault: Fault, noise: Noise, computers: Size) -> Saboteur {
+pub fn Saboteur.new(fault: Fault?, noise: Noise, computers: Size) -> Saboteur {
   Saboteur { fault, noise, delivered: List.filled(computers, none) }
 }
 
@@ -32,12 +33,18 @@ pub fn Saboteur.forge(edit self, network: Network) {
   honest = network.memories[faulty].message()
   for receiver in 0..network.size() {
     // The fault is in the links, so the faulty computer still hears itself.
-    @delivered[receiver] = if receiver == faulty {
-      honest
+    @delivered[receiver] = if receiver != faulty and @fault is some(fault) {
+      @tamper(fault, honest, network, receiver)
     } else {
-      @tamper(@fault, honest, network, receiver)
+      honest
     }
   }
+}
+
+// Edits what `forge` has just set. The fault has made its random choices by then, even for a
+// message that a send replaces, so a script can't shift the later ones.
+pub fn Saboteur.follow(edit self, sends: [Send], pulse: Int, network: Network) {
+  script.apply(sends, pulse, network, edit @delivered)
 }
 
 fn Saboteur.tamper(

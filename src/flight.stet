@@ -5,6 +5,7 @@ import ./corruption { Corruption }
 import ./faults { Fault, Saboteur }
 import ./network { Network }
 import ./noise { Noise }
+import ./script { Send }
 import ./timeline { Layout }
 
 pub const min_computers = 4     // Three can't outvote one that lies.
@@ -18,8 +19,9 @@ pub data Plan {
   pulses: Int,
   seed: Int,
   faulty: Size?,
-  fault: Fault,
+  fault: Fault?,
   corruptions: List<Corruption>,
+  sends: List<Send> = [],
 }
 
 pub fn fly<E>(plan: Plan, write: fn([u8]) fails E) {
@@ -46,13 +48,14 @@ pub fn fly<E>(plan: Plan, write: fn([u8]) fails E) {
   var saboteur = Saboteur(plan.fault, lies, network.size())
 
   layout = Layout(plan.computers, plan.pulses)
-  write(layout.heading(network, plan.fault))
+  write(layout.heading(network, plan.fault, is_scripted: not plan.sends.is_empty()))
   write(layout.start_row(network))
   schedule = plan.corruptions.group_by(due => Int(due.pulse))
   for pulse in 0..=plan.pulses {
     if pulse > 0 {
       before = copy network
       saboteur.forge(network)
+      saboteur.follow(plan.sends, pulse, network)
       network.pulse(saboteur.delivered)
       write(layout.pulse_row(pulse, before, saboteur.delivered, network))
     }

@@ -6,6 +6,7 @@ import ./corruption { Corruption }
 import ./faults { Fault }
 import ./flight { ComputerCount, Plan, max_computers, min_computers }
 import ./network
+import ./script { Send }
 
 // By default, a flight lasts long enough to show the slowest recovery and a little counting.
 const closing_pulses = 12
@@ -15,22 +16,40 @@ const closing_pulses = 12
 // A corruption is PULSE:WHO[.PART][=VALUE], as in 5:all or 5:2.frame=7. WHO is a computer's number
 // or all. PART is frame, verdict, heard, or heardN for what it heard from computer N. VALUE is 0 to
 // 65535 or none. With no PART it strikes every part, and with no VALUE it writes noise.
+//
+// A send is PULSES:WHO[.PART]=VALUE, as in 4:all=lost or 3-9:2.echo1=7. PULSES is a pulse from 1 or
+// a range with both ends included, and WHO is a healthy computer's number or all. PART is frame,
+// echoN for the echo about computer N, or echo for every echo, and with no PART it sets them all.
+// VALUE is 0 to 65535, none for echoes only, or lost with no PART. Sends need --faulty, and edit
+// what --fault would deliver, in the order written. With no --fault, the rest is honest.
 data Options {
   corrupt: List<Text>,           // overwrite memory just after a pulse
   faulty: Int?,                  // the computer whose messages go wrong, counting from 1
-  fault: Fault?,                 // how they go wrong, which is mixed by default
+  fault: Fault?,                 // how they go wrong, by default mixed unless there's a --send
+  send: List<Text>,              // set what a healthy computer receives from the faulty one
   computers: ComputerCount = 4,  // how many computers there are
   frames: FrameCount = 10,       // how many frames there are before the count wraps
-  pulses: Size?,                 // the last pulse, by default 12 after the last corruption
+  pulses: Size?,                 // the last pulse, by default 12 after the last corruption or send
   seed: Int = 1,                 // the same seed gives the same flight
 } where faulty is not none or fault is none, "--fault needs --faulty"
 
-Options is cli.Cli { corrupt as "--corrupt CORRUPTION", fault as "--fault" }
+Options is cli.Cli {
+  corrupt as "--corrupt CORRUPTION", fault as "--fault", send as "--send SEND"
+}
 
 fn Options.faulty_index(self) -> Size? {
   number = try @faulty
   network.index_of(number, @computers)
     else fail cli.invalid("recount", "--faulty isn't one of the computers")
+}
+
+fn Options.sends(self) -> List<Send> {
+  @send.map(text => {
+    faulty = @faulty_index() else fail cli.invalid("recount", "--send needs --faulty")
+    script.parse(text, @computers, faulty) catch problem {
+      fail cli.invalid("recount", "--send {text}: {problem}")
+    }
+  })
 }
 
 fn Options.plan(self) -> Plan {
@@ -41,10 +60,16 @@ fn Options.plan(self) -> Plan {
     })
   }
 
+  sends = @sends()
   last_corruption = corruptions.map(due => Int(due.pulse)).max() else 0
-  pulses: Int = @pulses else (last_corruption + closing_pulses)
+  last_send = sends.map(send => Int(send.selection.last_pulse)).max() else 0
+  pulses: Int = @pulses else (max(last_corruption, last_send) + closing_pulses)
   if pulses < last_corruption {
     fail cli.invalid("recount", "--corrupt comes after the last pulse")
+  }
+
+  if pulses < last_send {
+    fail cli.invalid("recount", "--send comes after the last pulse")
   }
 
   Plan {
@@ -53,8 +78,9 @@ fn Options.plan(self) -> Plan {
     pulses,
     seed: @seed,
     faulty: @faulty_index(),
-    fault: @fault else :mixed,
+    fault: if @fault is none and sends.is_empty() { :mixed } else { @fault },
     corruptions,
+    sends,
   }
 }
 

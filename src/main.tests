@@ -275,6 +275,100 @@ test "the default fault is mixed" with scenarios {
   })
 }
 
+test "README.md's attack takes seven pulses" with scenarios {
+  options = "--faulty 4 --corrupt 0:all=0 --corrupt 0:1.heard=1 --corrupt 0:all.frame=1 "
+    + "--send 1:3=lost --send 4:all=lost --pulses 8"
+  expected = """
+    4 computers count from 0 to 9. #4 follows a script.
+
+    pulse |    #1    #2    #3 |  to#1  to#2  to#3 | verdict | status
+        0 |     5     0     3 |                   |   split | scrambled
+        0 |     1     1     1 |                   |       0 | CORRUPTED all=0 1.heard=1 all.frame=1
+        1 |     2     2     0 |     1     1  lost |   split | #3 reset
+        2 |     3     3     0 |     2     2     2 |       1 | #3 reset
+        3 |     4     4     1 |     3     3     3 |       2 | recovering
+        4 |     5     5     5 |  lost  lost  lost |       3 | recovering
+        5 |     0     0     0 |     5     5     5 |    none | all reset
+        6 |     0     0     0 |     0     0     0 |       5 | all reset
+        7 |     1     1     1 |     0     0     0 |       0 | IN STEP after 7 pulses
+        8 |     2     2     2 |     1     1     1 |       0 | in step
+
+    The healthy computers are in step.
+
+    """
+  with_tool(() => {
+    expect run_command(options) == CommandResult { stdout: expected }
+  })
+}
+
+test "a repeating link repeats a scripted message, and is honest after a loss" with scenarios {
+  options =
+    "--faulty 4 --fault repeat --corrupt 0:all=0 --send 2:2.frame=8 --send 4:1=lost " + "--pulses 6"
+  expected = """
+    4 computers count from 0 to 9. #4 repeats old messages. #4 follows a script.
+
+    pulse |    #1    #2    #3 |  to#1  to#2  to#3 | verdict | status
+        0 |     5     0     3 |                   |   split | scrambled
+        0 |     0     0     0 |                   |       0 | CORRUPTED all=0
+        1 |     1     1     1 |     0     0     0 |       0 | IN STEP after 1 pulse
+        2 |     2     2     2 |     1     8     0 |       0 | in step
+        3 |     3     3     3 |     2     8     2 |       1 | in step
+        4 |     4     4     4 |  lost     8     3 |       2 | in step
+        5 |     5     5     5 |     4     4     4 |       3 | in step
+        6 |     6     6     6 |     4     5     4 |       4 | in step
+
+    The healthy computers are in step.
+
+    """
+  with_tool(() => {
+    expect run_command(options) == CommandResult { stdout: expected }
+  })
+}
+
+test "a send can lose a lie, and leaves the other lies as they were" with scenarios {
+  with_tool(() => {
+    var lies = sent_to_first(run_command("--faulty 4 --fault lie --pulses 14").stdout)
+    lies[1] = none
+    timeline = run_command("--faulty 4 --fault lie --send 2:1=lost").stdout
+    expect timeline.starts_with("4 computers count from 0 to 9. #4 lies. #4 follows a script.\n")
+    expect sent_to_first(timeline) == lies
+  })
+}
+
+test "by default a flight ends 12 pulses after the last corruption or send" with scenarios {
+  (options, last) = each(
+    ("--send 3-9:1=0 --send=5:2=0", 21),
+    ("--send 3-9:1=0 --corrupt 8:1", 21),
+    ("--send 3-9:1=0 --corrupt 10:1", 22),
+    ("--send 3-9:1=0 --pulses 9", 9),
+  )
+
+  with_tool(() => {
+    expect rows(run_command("--faulty 4 {options}").stdout).last()?.pulse == last
+  })
+}
+
+test "a send that can't happen is refused" with scenarios {
+  with_tool(() => {
+    expect run_command("--send 3:1=0") == refusal("--send needs --faulty")
+    expect run_command("--faulty 4 --send 3-6:1=0 --send 2:1=0 --pulses 5")
+      == refusal("--send comes after the last pulse")
+  })
+}
+
+test "a mistake in a send is quoted, with the reason" with scenarios {
+  (send, reason) = each(
+    ("3:4=0", "it has to name a healthy computer, and not the faulty one"),
+    ("3:5=0", "it names a computer that doesn't exist"),
+    ("0:1=0", "the first pulse with messages is 1"),
+    ("3:1=none", "only an echo can be none"),
+  )
+
+  with_tool(() => {
+    expect run_command("--faulty 4 --send {send}") == refusal("--send \"{send}\": {reason}")
+  })
+}
+
 data Row { pulse: Int, frames: List<Int>, status: Text }
 
 fn number(text: Str) -> Int { text.trim().to_int() else panic("not a number: {text}") }

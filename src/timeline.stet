@@ -48,9 +48,12 @@ table describe(fault: Fault) -> Str {
   :mixed  => "lies, repeats and loses messages"
 }
 
-pub fn Layout.heading(self, network: Network, fault: Fault) -> Text {
+pub fn Layout.heading(self, network: Network, fault: Fault?, is_scripted: Bool) -> Text {
   var text = "{network.size()} computers count from 0 to {network.frames - 1}."
-  if network.faulty is some(faulty) { text += " {name(faulty)} {describe(fault)}." }
+  if network.faulty is some(faulty) {
+    if fault is some(kind) { text += " {name(faulty)} {describe(kind)}." }
+    if is_scripted { text += " {name(faulty)} follows a script." }
+  }
 
   names = @cells(healthy(network).map(name))
   recipients = @cells(healthy(network).map(index => "to{name(index)}"))

@@ -40,7 +40,8 @@ test "a row shows what the faulty computer sent to each peer, in place of its fr
   forged: List<Message?> = [lie, lie, none, Message { ..lie, proposal: 3 }]
   var after = copy before
   after.pulse(forged)
-  expect layout.heading(before, :lie) + layout.pulse_row(1, before, forged, after) == """
+  heading = layout.heading(before, :lie, is_scripted: false)
+  expect heading + layout.pulse_row(1, before, forged, after) == """
     4 computers count from 0 to 9. #2 lies.
 
     pulse |    #1    #3    #4 |  to#1  to#3  to#4 | verdict | status
