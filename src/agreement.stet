@@ -53,7 +53,7 @@ fn echoes_of(inbox: [Message?], proposer: Size) -> List<Word?> {
 }
 
 // What each computer proposed a pulse ago, going by most of the others.
-fn recovered_proposals(inbox: [Message?]) -> List<Word?> {
+pub fn recovered_proposals(inbox: [Message?]) -> List<Word?> {
   List.filled_by(inbox.size, proposer => majority(echoes_of(inbox, proposer)))
 }
 

@@ -65,6 +65,11 @@ spec fn arrivals(memories: [Memory], faulty: Size?, forged: Message?) -> [Messag
   if faulty is some(liar) and liar < sent.size { sent.with_item_at(liar, forged) } else { sent }
 }
 
+// The inbox that a computer decides from on the next pulse, if this is what's forged for it.
+pub fn Network.inbox_with(self, forged: Message?) -> List<Message?> {
+  inbox(@memories, @faulty, forged)
+}
+
 fn after_pulse(
   memories: [Memory],
   faulty: Size?,

@@ -23,7 +23,7 @@ fn healthy(network: Network) -> List<Int> {
   List.filled_by(network.size(), index => index).filter(index => network.is_healthy(index))
 }
 
-fn name(index: Int) -> Text { "#{index + 1}" }
+pub fn name(index: Int) -> Text { "#{index + 1}" }
 
 // `sent` is the column of what the faulty computer proposed to each of the others, if there is one.
 fn Layout.line(
