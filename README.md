@@ -37,8 +37,8 @@ heard them all propose the frame before, and be ready to accept that as its next
 timeline can say "in step" a pulse after the frames came together for good.
 
 ## Options
-Every flight starts with all memory scrambled. Only `--corrupt` and `--send` may be repeated. Any
-other option is refused if it's given twice, even with the same value.
+Every flight starts with all memory scrambled. Only `--corrupt`, `--send` and `--explain` may be
+repeated. Any other option is refused if it's given twice, even with the same value.
 
 | Option | Meaning |
 |-|-|
@@ -46,6 +46,7 @@ other option is refused if it's given twice, even with the same value.
 | `--faulty N` | The computer whose messages go wrong. By default there's none. |
 | `--fault NAME` | `lie` makes up numbers for each peer, `mirror` sends each peer's own message back, `repeat` delivers old messages, `vanish` loses half of them, and `mixed`, the default, does all four. With a `--send` there's no default. |
 | `--send PULSES:WHO[.PART]=VALUE` | Sets what WHO receives from the faulty computer on those pulses, and may be repeated. It needs `--faulty`. See below. |
+| `--explain PULSES:WHO` | Shows why WHO decided as it did on those pulses, and may be repeated. See below. |
 | `--computers N` | It's 4 to 1000, and 4 by default. A pulse takes time in proportion to the cube of N: about 5 seconds for 1,000. |
 | `--frames N` | The count wraps to 0 after N frames. It's 3 to 65536, and 10 by default. |
 | `--pulses N` | The last pulse. By default it's 12 after the last corruption or send. |
@@ -92,6 +93,26 @@ This attack only loses four messages, and makes a recovery take the full seven p
         8 |     2     2     2 |     1     1     1 |       0 | in step
 
     The healthy computers are in step.
+
+## Seeing why a computer decided
+`--explain PULSES:WHO` takes the same PULSES and WHO as a send, and needs no faulty computer. Straight
+after a pulse's row, and before any corruption's, it prints a block for each computer that's named,
+once each and in order of number. No other line changes. Adding `--explain 1:3` to the attack above
+shows why computer 3 resets alone:
+
+        1 |     2     2     0 |     1     1  lost |   split | #3 reset
+            #3 had frame 1 and verdict 0.
+              from frame    #1    #2    #3    #4
+                #1     1     1     1     1     1
+                #2     1     0     0     0     0
+                #3     1     0     0     0     0
+                #4  lost
+              most           0  none  none     0
+            There is no verdict, so it resets to 0.
+
+The first line is its memory before the pulse. Each sender's line has the proposal and the echoes
+that arrived, and `most` is what most of the others echo about each computer. A missing echo,
+majority or verdict is `none`. The last line is the step that it took, by the rules below.
 
 ## The rules that each computer follows
 A computer remembers only its frame, the proposals that it last heard, and the last verdict.

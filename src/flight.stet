@@ -2,10 +2,12 @@
 import random
 import ./computer { FrameCount, Memory }
 import ./corruption { Corruption }
+import ./explanation
 import ./faults { Fault, Saboteur }
 import ./network { Network }
 import ./noise { Noise }
 import ./script { Send }
+import ./selection { Selection }
 import ./timeline { Layout }
 
 pub const min_computers = 4     // Three can't outvote one that lies.
@@ -22,6 +24,11 @@ pub data Plan {
   fault: Fault?,
   corruptions: List<Corruption>,
   sends: List<Send> = [],
+  explanations: List<Selection> = [],
+}
+
+fn Plan.explains(self, pulse: Int, index: Int) -> Bool {
+  @faulty != index and @explanations.any(asked => asked.covers(pulse, index))
 }
 
 pub fn fly<E>(plan: Plan, write: fn([u8]) fails E) {
@@ -58,6 +65,11 @@ pub fn fly<E>(plan: Plan, write: fn([u8]) fails E) {
       saboteur.follow(plan.sends, pulse, network)
       network.pulse(saboteur.delivered)
       write(layout.pulse_row(pulse, before, saboteur.delivered, network))
+      for index, memory in network.memories {
+        if not plan.explains(pulse, index) { continue }
+        inbox = before.inbox_with(saboteur.delivered[index])
+        write(explanation.describe(index, before.memories[index], inbox, memory, plan.frames))
+      }
     }
 
     if schedule.get(pulse) is some(strikes) {

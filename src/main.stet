@@ -7,6 +7,7 @@ import ./faults { Fault }
 import ./flight { ComputerCount, Plan, max_computers, min_computers }
 import ./network
 import ./script { Send }
+import ./selection { Selection }
 
 // By default, a flight lasts long enough to show the slowest recovery and a little counting.
 const closing_pulses = 12
@@ -22,11 +23,15 @@ const closing_pulses = 12
 // echoN for the echo about computer N, or echo for every echo, and with no PART it sets them all.
 // VALUE is 0 to 65535, none for echoes only, or lost with no PART. Sends need --faulty, and edit
 // what --fault would deliver, in the order written. With no --fault, the rest is honest.
+//
+// An explanation is asked for by PULSES:WHO, as in 3-5:all. After each of those pulses' rows, it
+// shows the memory that the computer had, the messages that it received and the step that it took.
 data Options {
   corrupt: List<Text>,           // overwrite memory just after a pulse
   faulty: Int?,                  // the computer whose messages go wrong, counting from 1
   fault: Fault?,                 // how they go wrong, by default mixed unless there's a --send
   send: List<Text>,              // set what a healthy computer receives from the faulty one
+  explain: List<Text>,           // show why a healthy computer decided as it did
   computers: ComputerCount = 4,  // how many computers there are
   frames: FrameCount = 10,       // how many frames there are before the count wraps
   pulses: Size?,                 // the last pulse, by default 12 after the last corruption or send
@@ -34,7 +39,10 @@ data Options {
 } where faulty is not none or fault is none, "--fault needs --faulty"
 
 Options is cli.Cli {
-  corrupt as "--corrupt CORRUPTION", fault as "--fault", send as "--send SEND"
+  corrupt as "--corrupt CORRUPTION",
+  fault as "--fault",
+  send as "--send SEND",
+  explain as "--explain PULSES:WHO"
 }
 
 fn Options.faulty_index(self) -> Size? {
@@ -48,6 +56,15 @@ fn Options.sends(self) -> List<Send> {
     faulty = @faulty_index() else fail cli.invalid("recount", "--send needs --faulty")
     script.parse(text, @computers, faulty) catch problem {
       fail cli.invalid("recount", "--send {text}: {problem}")
+    }
+  })
+}
+
+fn Options.explanations(self) -> List<Selection> {
+  faulty = @faulty_index()
+  @explain.map(text => {
+    selection.parse(text, @computers, faulty) catch problem {
+      fail cli.invalid("recount", "--explain {text}: {problem}")
     }
   })
 }
@@ -72,6 +89,11 @@ fn Options.plan(self) -> Plan {
     fail cli.invalid("recount", "--send comes after the last pulse")
   }
 
+  explanations = @explanations()
+  if explanations.any(asked => pulses < asked.last_pulse) {
+    fail cli.invalid("recount", "--explain comes after the last pulse")
+  }
+
   Plan {
     computers: @computers,
     frames: @frames,
@@ -81,6 +103,7 @@ fn Options.plan(self) -> Plan {
     fault: if @fault is none and sends.is_empty() { :mixed } else { @fault },
     corruptions,
     sends,
+    explanations,
   }
 }
 
