@@ -1,7 +1,66 @@
 // Compares printed flights with a slow model of README.md's rules, which shares no code with them.
-// The fault is `mirror` and each corruption has a value, so that nothing depends on noise.
+// The fault is `mirror` or none and each corruption has a value, so that nothing depends on noise.
 
 data Model { frames: List<Int?>, heard: List<List<Int?>>, verdicts: List<Int?> }
+
+// A message is its proposal and then its echoes, and a lost one is empty.
+type Cells = List<Int?>
+
+fn Model.message(self, author: Int) -> Cells { [@frames[author]] + @heard[author] }
+
+// A send, as it's written and as the cells that it sets. It sets none if it loses the message.
+data Order {
+  target: Text,
+  change: Text,
+  pulses: List<Int>,
+  receivers: List<Int>,
+  cells: List<Int>,
+  value: Int?,
+}
+
+fn Order.covers(self, pulse: Int, index: Int) -> Bool {
+  @pulses.has(pulse) and @receivers.has(index)
+}
+
+data Links { faulty: Size?, is_mirror: Bool, orders: List<Order> }
+
+fn Model.inbox(self, links: Links, pulse: Int, receiver: Int) -> List<Cells> {
+  List.filled_by(@frames.size, sender => {
+    if links.faulty != sender or sender == receiver { return @message(sender) }
+    var message = @message(if links.is_mirror { receiver } else { sender })
+    for order in links.orders {
+      if not order.covers(pulse, receiver) { continue }
+      if message.is_empty() { message = @message(sender) }
+      if order.cells.is_empty() { message.clear() }
+      for cell in order.cells { message[cell] = order.value }
+    }
+
+    message
+  })
+}
+
+fn span(first: Int, last: Int) -> List<Int> { List.filled_by(last + 1 - first, at => first + at) }
+
+fn random_order(computers: Int, frames: Int, healthy: [Int], edit rng: random.Rng) -> Order {
+  first = rng.between(1, 30)
+  last = first + rng.below(6)
+  receiver = healthy.get(rng.below(healthy.size + 1))
+  proposer = rng.between(1, computers)
+  word = rng.below(frames + 2)
+  echo: Int? = if rng.below(4) == 0 { none } else { word }
+  changes: List<(Text, List<Int>, Int?)> = [
+    ("=lost", [], none),
+    ("={word}", span(0, computers), word),
+    (".frame={word}", [0], word),
+    (".echo={word_text(echo)}", span(1, computers), echo),
+    (".echo{proposer}={word_text(echo)}", [proposer], echo),
+  ]
+  (change, cells, value) = changes[rng.below(changes.size)]
+  who = if receiver is some(index) { "{index + 1}" } else { "all" }
+  receivers = healthy.filter(index => receiver is none or receiver == index)
+  target = "{first}-{last}:{who}"
+  Order { target, change, pulses: span(first, last), receivers, cells, value }
+}
 
 fn majority_of(votes: [Int?]) -> Int? {
   for vote in votes {
@@ -11,31 +70,56 @@ fn majority_of(votes: [Int?]) -> Int? {
   none
 }
 
-// Returns the computers that reset.
-fn Model.pulse(edit self, frames: Int, faulty: Size?) -> List<Int> {
+// Returns the computers that reset, and each computer's explanation with its spacing left out.
+fn Model.pulse(edit self, pulse: Int, frames: Int, links: Links) -> (List<Int>, List<Text>) {
   before = copy self
-  everyone = List.filled_by(@frames.size, index => Int(index))
-  var resets = List<Int>()
+  everyone = span(0, @frames.size - 1)
+  var resets = List<Int>(), explanations = List<Text>()
   for receiver in everyone {
-    authors = everyone.map(sender => if faulty == sender { receiver } else { sender })
-    verdict = majority_of(everyone.map(proposer => {
+    inbox = before.inbox(links, pulse, receiver)
+    most = everyone.map(proposer => {
       others = everyone.filter(sender => sender != proposer)
-      majority_of(others.map(sender => before.heard[authors[sender]][proposer]))
-    }))
+      majority_of(others.map(sender => inbox[sender].get(1 + proposer) else none))
+    })
 
-    @heard[receiver] = authors.map(author => before.frames[author])
+    verdict = majority_of(most)
+    @heard[receiver] = inbox.map(message => message.first() else none)
     @verdicts[receiver] = verdict
-    if verdict is some(agreed)
+    step = if verdict is some(agreed)
         and agreed < frames
         and (agreed == 0 or before.verdicts[receiver] == agreed - 1) {
-      @frames[receiver] = if before.frames[receiver] == 0 { 1 } else { (agreed + 2) % frames }
+      was_zero = before.frames[receiver] == 0
+      next = if was_zero { 1 } else { (agreed + 2) % frames }
+      @frames[receiver] = next
+      "Verdict {agreed} is accepted, so it goes {if was_zero { "from 0 " } else { "" }}to {next}."
     } else {
       @frames[receiver] = 0
       resets.push(receiver)
+      why = if verdict is some(agreed) {
+        "Verdict {agreed} is refused"
+      } else {
+        "There is no verdict"
+      }
+
+      "{why}, so it resets to 0."
     }
+
+    explanations.push("{before.evidence(receiver, inbox, most)} {step}")
   }
 
-  resets
+  (resets, explanations)
+}
+
+fn Model.evidence(self, receiver: Int, inbox: [Cells], most: [Int?]) -> Text {
+  (frame, verdict) = (word_text(@frames[receiver]), word_text(@verdicts[receiver]))
+  var words: List<Text> = ["#{receiver + 1} had frame {frame} and verdict {verdict}. from frame"]
+  words += span(1, inbox.size).map(number => "#{number}")
+  for sender, message in inbox {
+    words.push("#{sender + 1}")
+    if message.is_empty() { words.push("lost") } else { words += message.map(word_text) }
+  }
+
+  "{words.join(" ")} most {most.map(word_text).join(" ")}"
 }
 
 // Applies a random corruption, and returns it as the user would write it after the colon.
@@ -64,7 +148,7 @@ fn word_text(word: Int?) -> Text {
 }
 
 // `status` is what the row says unless the computers are in step, which the model doesn't judge.
-data Row { pulse: Text, frames: Text, verdict: Text, status: Text }
+data Row { pulse: Text, frames: Text, verdict: Text, status: Text, explained: Text = "" }
 
 fn Model.row(self, pulse: Int, healthy: [Int], status: Str) -> Row {
   verdicts = Set.of(healthy.map(index => word_text(@verdicts[index]))).keys()
@@ -86,28 +170,44 @@ fn reset_text(resets: [Int], healthy: [Int]) -> Text {
 fn printed_rows(plan: Plan) -> List<Row> {
   var text = ""
   fly(plan, piece => text.add(piece.utf8_lossy()))
-  text.lines().filter(line => line.contains("|"))[2..].map(line => {
+  var rows = List<Row>()
+  for line in text.lines() {
     columns = line.split('|').map(column => column.words().list().join(" "))
-    last = columns.size - 1
-    Row { pulse: columns[0], frames: columns[1], verdict: columns[last - 1], status: columns[last] }
-  })
+    if columns is [pulse, frames, .., verdict, status] {
+      rows.push(Row { pulse, frames, verdict, status })
+    } else if line.starts_with("        ") {
+      edit row = rows[rows.size - 1]
+      row.explained += if row.explained.is_empty() { columns[0] } else { " {columns[0]}" }
+    }
+  }
+
+  rows[2..]
 }
 
 type Few = Int where 4 <= it <= 9
 type Short = Int where 3 <= it <= 6
 
 test "a flight matches a plain model of the rules" (computers: Few, frames: Short, seed: u32) {
+  (is_mirror, is_scripted) = each((true, false), (true, true), (false, true))
   var rng = random.new(seed)
   faulty = Size.of(rng.between(-1, computers - 1))
   healthy = List.filled_by(computers, index => Int(index)).filter(index => faulty != index)
+  send_count = if is_scripted and faulty is not none { rng.between(1, 30) } else { 0 }
+  orders = List.filled_by(send_count, _ => random_order(computers, frames, healthy, edit rng))
+  links = Links { faulty, is_mirror, orders }
+
+  // Only the pulses and receivers of these are used.
+  asked = List.filled_by(rng.below(8), _ => random_order(computers, frames, healthy, edit rng))
   zeros: List<Int?> = List.filled(computers, 0)
   var model = Model { frames: zeros, heard: List.filled(computers, zeros), verdicts: zeros }
   var strikes: List<Text> = ["0:all=0"]
   var expected: List<Row> = [model.row(0, healthy, "CORRUPTED all=0")]
   pulses = 40
   for pulse in 1..=pulses {
-    resets = model.pulse(frames, faulty)
-    expected.push(model.row(pulse, healthy, reset_text(resets, healthy)))
+    (resets, blocks) = model.pulse(pulse, frames, links)
+    named = healthy.filter(index => asked.any(order => order.covers(pulse, index)))
+    explained = named.map(index => blocks[index]).join(" ")
+    expected.push(Row { ..model.row(pulse, healthy, reset_text(resets, healthy)), explained })
     if rng.below(3) > 0 { continue }
 
     count = rng.between(1, 8)
@@ -117,8 +217,23 @@ test "a flight matches a plain model of the rules" (computers: Few, frames: Shor
   }
 
   corruptions = strikes.map(text => corruption.parse(text, computers))
-  printed =
-    printed_rows(Plan { computers, frames, pulses, seed, faulty, fault: :mirror, corruptions })
+  sends = orders.map(
+    order => script.parse("{order.target}{order.change}", computers, faulty else panic("no sender"))
+  )
+  explanations = asked.map(order => selection.parse(order.target, computers, faulty))
+  fault: Fault? = if is_mirror { :mirror } else { none }
+  printed = printed_rows(Plan {
+    computers,
+    frames,
+    pulses,
+    seed,
+    faulty,
+    fault,
+    corruptions,
+    sends,
+    explanations,
+  })
+
   expect printed.size == expected.size
   for at, row in printed {
     is_in_step = row.status == "in step" or row.status.starts_with("IN STEP")
