@@ -88,3 +88,18 @@ test "a mixed fault does all of those" {
     sent[pulse] is some(stale) and stale.proposal >= 100 and sent[pulse - 1] == stale
   }
 }
+
+test "a script changes none of the fault's random choices" (fault: Fault, seed: u32) {
+  memories = List.filled_by(4, index => Memory { frame: u16(index), heard: [], verdict: none })
+  network = Network(10, 3, memories)
+  sends = "2-4:1=lost 4-9:1.echo2=7 3-6:2=7 5:2=lost".words().map(text => script.parse(text, 4, 3))
+  var plain = Saboteur(fault, Noise(random.new(seed), 10, 4), 4)
+  var scripted = copy plain
+  for pulse in 1..=20 {
+    plain.forge(network)
+    scripted.forge(network)
+    scripted.follow(sends, pulse, network)
+    expect scripted.noise.word() == plain.noise.word()
+    expect scripted.delivered[2..] == plain.delivered[2..]
+  }
+}

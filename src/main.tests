@@ -736,3 +736,51 @@ test "a flight may end on any pulse of a recovery" with scenarios {
     )
   })
 }
+
+type Opening = Int where 1 <= it <= 12
+type Peer = Int where 1 <= it <= 3
+type Small = Int where 0 <= it <= 6
+
+data Order { first: Opening, extra: Early, receiver: Peer?, change: Change, word: Small }
+
+type Change = lost | everything | frame | echoes | no_echoes | one_echo(Victim)
+
+fn Order.target(self) -> Text {
+  who = if @receiver is some(receiver) { "{receiver}" } else { "all" }
+  "{@first}-{@first + @extra}:{who}"
+}
+
+fn Order.option(self) -> Text {
+  change = match @change {
+    :lost => "=lost"
+    :everything => "={@word}"
+    :frame => ".frame={@word}"
+    :echoes => ".echo={@word}"
+    :no_echoes => ".echo=none"
+    :one_echo(proposer) => ".echo{proposer}={@word}"
+  }
+
+  "--send {@target()}{change}"
+}
+
+test "no script delays or ends being in step, and explaining it changes no other line" (
+  orders: List<Order>,
+  strike: Strike,
+  frames: Short,
+  fault: Fault?,
+  seed: u32,
+) with scenarios {
+  links = if fault is some(kind) { "--faulty 4 --fault {kind.name}" } else { "--faulty 4" }
+  sends = orders.map(order => order.option()).join(" ")
+  options = "{links} --frames {frames} --seed {seed} {strike.option()} {sends}"
+  explains = orders.map(order => "--explain {order.target()}").join(" ")
+  with_tool(() => {
+    timeline = run_command(options).stdout
+    expect timeline.ends_with("The healthy computers are in step.\n")
+    expect_recovery(timeline, frames, 4)
+
+    explained = run_command("{options} {explains}").stdout
+    expect explained.lines().filter(line => not line.starts_with("        ")) == timeline.lines()
+    expect (explained == timeline) == orders.is_empty()
+  })
+}

@@ -57,6 +57,17 @@ for pulses in 9 99999 100000; do
   expect_aligned 4 < timeline
 done
 
+# A script may cover all of a long flight, and by default the flight outlasts it.
+"$PROGRAM" --frames 65536 --faulty 1 --send 1-139988:all=65535 --send 1-139988:2=lost > timeline
+expect_counting 65536 140000 < timeline
+
+# An explanation's cells stay apart and six wide, with the widest names and numbers.
+"$PROGRAM" --computers 1000 --faulty 1 --corrupt 0:all=65535 --send 1:all.echo1000=none \
+  --explain 1:1000 --pulses 1 > timeline
+grep -q '^        #1000 had frame 65535 and verdict 65535\.$' timeline
+grep -q '^            #1 65535 .* 65535  none$' timeline
+[ "$(awk '/^        / && length == 8 + 6 * 1002 && NF >= 1001' timeline | wc -l)" -eq 1002 ]
+
 for computers in 3 1001; do
   code=0
   "$PROGRAM" --computers "$computers" --pulses 0 > timeline 2> error || code=$?
