@@ -44,6 +44,9 @@ pub fn Saboteur.forge(edit self, network: Network) {
 // Edits what `forge` has just set. The fault has made its random choices by then, even for a
 // message that a send replaces, so a script can't shift the later ones.
 pub fn Saboteur.follow(edit self, sends: [Send], pulse: Int, network: Network) {
+  claim script.is_followed(sends, pulse, network, old @delivered, @delivered)
+  claim identical(self, Saboteur { ..old self, delivered: @delivered })
+
   script.apply(sends, pulse, network, edit @delivered)
 }
 

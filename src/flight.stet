@@ -37,13 +37,23 @@ pub fn fly<E>(plan: Plan, write: fn([u8]) fails E) {
     last Network.pulse(_, delivered) returned _ and delivered == shown
   }
 
-  // A liar gives each of its peers an echo for every computer, however many there are.
+  // Those are what the plan's sends for that row's pulse make of the fault's messages.
+  claim before Layout.pulse_row(_, pulse, earlier, shown, _) {
+    last Saboteur.forge(unedited, _) returned _
+      and script.is_followed(plan.sends, pulse, earlier, unedited.delivered, shown)
+  }
+
+  // A liar gives each of its peers an echo for every computer, however many there are, unless the
+  // script loses that message.
   claim before Network.pulse(_, delivered) {
-    if plan.fault is :lie and plan.faulty is some(liar) {
-      every receiver in 0..plan.computers {
-        receiver == liar or (delivered[receiver] is some(lie) and lie.echoes.size == plan.computers)
+    last Saboteur.follow(_, _, pulse, _) returned _
+      and if plan.fault is :lie and plan.faulty is some(liar) {
+        every receiver in 0..plan.computers {
+          receiver == liar
+            or script.is_lost(plan.sends, pulse, receiver)
+            or (delivered[receiver] is some(lie) and lie.echoes.size == plan.computers)
+        }
       }
-    }
   }
 
   var radiation = Noise(random.stream(plan.seed, 0), plan.frames, plan.computers)
@@ -62,6 +72,13 @@ pub fn fly<E>(plan: Plan, write: fn([u8]) fails E) {
     if pulse > 0 {
       before = copy network
       saboteur.forge(network)
+      prove if plan.fault is :lie and plan.faulty is some(liar) {
+        every receiver in 0..plan.computers {
+          receiver == liar
+            or (saboteur.delivered[receiver] is some(lie) and lie.echoes.size == plan.computers)
+        }
+      }
+
       saboteur.follow(plan.sends, pulse, network)
       network.pulse(saboteur.delivered)
       write(layout.pulse_row(pulse, before, saboteur.delivered, network))

@@ -1,7 +1,10 @@
 // What the user has the faulty computer send, as they write it: PULSES:WHO[.PART]=VALUE.
 import ./agreement { Message, Word }
+import ./computer { Memory }
 import ./network { Network }
 import ./selection { Selection }
+
+part proofs/script
 
 type Change = lost | everything(Word) | frame(Word) | echoes(Word?) | echo_about(Size, Word?)
 
@@ -53,14 +56,47 @@ fn parse_word(text: Str) -> Word {
 
 // Edits what each healthy computer is about to get from the faulty one.
 pub fn apply(sends: [Send], pulse: Int, network: Network, edit forged: List<Message?>) {
+  require forged.size == network.size()
+
+  claim is_followed(sends, pulse, network, old forged, forged)
+
   faulty = network.faulty else return
   for receiver in 0..network.size() {
     if receiver == faulty { continue }
-    for send in sends {
-      if send.selection.covers(pulse, receiver) {
-        message = forged[receiver] else network.memories[faulty].message()
-        forged[receiver] = changed(message, send.change, network.size())
-      }
+    edit_message(
+      sends,
+      pulse,
+      receiver,
+      network.size(),
+      network.memories[faulty],
+      edit forged[receiver],
+    )
+  }
+}
+
+fn edit_message(
+  sends: [Send],
+  pulse: Int,
+  receiver: Int,
+  computers: Size,
+  sender: Memory,
+  edit message: Message?,
+) {
+  claim is_scripted(sends, pulse, receiver, computers, sender.message(), old message, message)
+
+  for at, send in sends {
+    invariant is_scripted(
+      sends[..at],
+      pulse,
+      receiver,
+      computers,
+      sender.message(),
+      old message,
+      message,
+    )
+
+    if send.selection.covers(pulse, receiver) {
+      message = changed(message else sender.message(), send.change, computers)
     }
   }
 }

@@ -1,5 +1,3 @@
-import ./computer { Memory }
-
 const lie = Message { proposal: 9, echoes: [1, 2, none, 4] }
 
 // What each computer gets from the faulty fourth on pulse 3, if the fault would deliver `message`.
