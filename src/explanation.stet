@@ -14,6 +14,9 @@ pub fn describe(
   after: Memory,
   frames: FrameCount,
 ) -> Text {
+  // These are the very messages that it decided from.
+  proved require after == before.after_pulse(inbox, frames)
+
   var text = "{indent}{name(index)} had frame {before.frame} and verdict {word(before.verdict)}.\n"
   text += line("from", "frame", List.filled_by(inbox.size, proposer => name(proposer)))
   for sender, message in inbox { text += sender_line(sender, message, inbox.size) }
@@ -38,6 +41,21 @@ fn sender_line(sender: Int, message: Message?, computers: Size) -> Text {
 }
 
 fn step(before: Memory, after: Memory, frames: FrameCount) -> Text {
+  proved require after.frame
+    == computer.next_frame(before.frame, before.verdict, after.verdict, frames)
+
+  // It names the frame that the computer really went to, and only calls that a reset if it was one.
+  claim result.ends_with(" to {after.frame}.")
+  claim if after.verdict is some(agreed) {
+    if agreed == 0 or (agreed < frames and before.verdict == agreed - 1) {
+      result.starts_with("Verdict {agreed} is accepted, so it goes ")
+    } else {
+      result == "Verdict {agreed} is refused, so it resets to 0."
+    }
+  } else {
+    result == "There is no verdict, so it resets to 0."
+  }
+
   verdict = after.verdict else return "There is no verdict, so it resets to 0."
   if computer.must_reset(before.verdict, verdict, frames) {
     "Verdict {verdict} is refused, so it resets to 0."

@@ -4,7 +4,7 @@ import ./computer { FrameCount, Memory }
 import ./corruption { Corruption }
 import ./explanation
 import ./faults { Fault, Saboteur }
-import ./network { Network }
+import ./network { Network, arrivals }
 import ./noise { Noise }
 import ./script { Send }
 import ./selection { Selection }
@@ -41,6 +41,19 @@ pub fn fly<E>(plan: Plan, write: fn([u8]) fails E) {
   claim before Layout.pulse_row(_, pulse, earlier, shown, _) {
     last Saboteur.forge(unedited, _) returned _
       and script.is_followed(plan.sends, pulse, earlier, unedited.delivered, shown)
+  }
+
+  // An explanation is given a healthy computer's memory from each side of the pulse that has just
+  // run, and the messages that reached it then.
+  claim before explanation.describe(index, had, inbox, has, frames) {
+    last Saboteur.forge(_, earlier) returned _
+      and last Network.pulse(later, delivered) returned _
+      and 0 <= index < plan.computers
+      and plan.faulty != index
+      and had == earlier.memories[index]
+      and inbox == arrivals(earlier.memories, plan.faulty, delivered[index])
+      and has == later.memories[index]
+      and frames == plan.frames
   }
 
   // A liar gives each of its peers an echo for every computer, however many there are, unless the

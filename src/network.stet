@@ -59,7 +59,7 @@ fn inbox(memories: [Memory], faulty: Size?, forged: Message?) -> List<Message?> 
 }
 
 // The same for claims, so that a slip in `inbox` or in a computer's message can't hide in both.
-spec fn arrivals(memories: [Memory], faulty: Size?, forged: Message?) -> [Message?] {
+pub spec fn arrivals(memories: [Memory], faulty: Size?, forged: Message?) -> [Message?] {
   sent: [Message?] =
     memories.map(memory => some(Message { proposal: memory.frame, echoes: memory.heard }))
   if faulty is some(liar) and liar < sent.size { sent.with_item_at(liar, forged) } else { sent }
@@ -67,6 +67,8 @@ spec fn arrivals(memories: [Memory], faulty: Size?, forged: Message?) -> [Messag
 
 // The inbox that a computer decides from on the next pulse, if this is what's forged for it.
 pub fn Network.inbox_with(self, forged: Message?) -> List<Message?> {
+  claim result == arrivals(@memories, @faulty, forged)
+
   inbox(@memories, @faulty, forged)
 }
 
