@@ -128,7 +128,8 @@ those (src/agreement.stet). Then it takes the first of these that applies (src/c
 
 ## What's proved
 These hold for the network that the command runs (src/network.stet), with any allowed number of
-computers and frames, any contents of memory, and any messages from one faulty computer.
+computers and frames, any contents of memory, and any messages from one faulty computer. So no script
+can put off a recovery past its deadline, or knock the healthy computers out of step.
 
 - On each pulse, every computer receives each healthy computer's message, and whatever was forged
   for it in place of the faulty one's. Its new memory depends on those messages, its own memory and
@@ -145,7 +146,14 @@ computers and frames, any contents of memory, and any messages from one faulty c
   step.
 - The status that's chosen for a row says "in step" whenever they are. The opening row's and a
   pulse's say so only then. A pulse's row is given the same forged messages that were delivered.
-- With `--fault lie`, each peer gets a message on every pulse, with an echo for every computer.
+- With `--fault lie`, each peer gets a message on every pulse, with an echo for every computer,
+  unless its last send for that pulse is `lost`.
+- What's scripted is what arrives. A message is lost if its last send is `lost`. Otherwise each part
+  is what a send last set it to, or honest if the message was lost since, or else as the fault left
+  it. A message that no send names is left alone, and applying the sends draws no random number.
+- An explanation is made from a healthy computer's memory before and after the pulse that has just
+  run, and the very messages that it decided from. Its last line says rightly whether the verdict was
+  missing, refused or accepted, and ends with the frame that the computer went to.
 - The closing line says that they're in step exactly when they are, and otherwise gives the pulses
   that are left until the deadline.
 
@@ -160,6 +168,10 @@ simulation has enough memory. They stop at the network and at those pieces of te
   unanimous. Flights of four to nine computers are compared with a plain model of the rules.
 - Reading the options, applying each corruption to the right memory at the right pulse, and the five
   kinds of fault. That includes a lie's echoes being made up, since the proof only counts them.
+- That a script doesn't shift the fault's later random choices, that `repeat` repeats a scripted
+  message, and that the links are otherwise honest if there's no `--fault`.
+- The rest of an explanation: who gets one and when, its first line and its table, the words "from
+  0", and that asking for one changes no other line. The plain model has sends and explanations too.
 - The rest of the timeline: that each row is about the right pulse, its columns, who is said to
   reset, that a corruption's row says "but in step" only when they are, and the number in "IN STEP
   after N pulses". Tests read printed timelines back, and check the promises above against them,
