@@ -15,8 +15,8 @@ None.
 7. No option that the user gives is silently dropped. Each but `--corrupt`, `--send` and `--explain`
    is refused if it's given twice, even with the same value or in another spelling.
 8. More than 1,000 computers are refused before any work is done.
-9. What the user scripts is exactly what arrives, at those computers on those pulses. It changes none
-   of the seed's random choices.
+9. What the user scripts is exactly what arrives, at those computers on those pulses. It changes
+   none of the seed's random choices.
 10. An explanation shows the very messages that the computer decided from, and the step that it
     really took. Asking for one changes no other line.
 11. No script puts off recovery past the deadline, or knocks the healthy computers out of step.

@@ -95,10 +95,10 @@ This attack only loses four messages, and makes a recovery take the full seven p
     The healthy computers are in step.
 
 ## Seeing why a computer decided
-`--explain PULSES:WHO` takes the same PULSES and WHO as a send, and needs no faulty computer. Straight
-after a pulse's row, and before any corruption's, it prints a block for each computer that's named,
-once each and in order of number. No other line changes. Adding `--explain 1:3` to the attack above
-shows why computer 3 resets alone:
+`--explain PULSES:WHO` takes the same PULSES and WHO as a send, and needs no faulty computer.
+Straight after a pulse's row, and before any corruption's, it prints a block for each computer
+that's named, once each and in order of number. No other line changes. Adding `--explain 1:3` to the
+attack above shows why computer 3 resets alone:
 
         1 |     2     2     0 |     1     1  lost |   split | #3 reset
             #3 had frame 1 and verdict 0.
@@ -128,16 +128,16 @@ those (src/agreement.stet). Then it takes the first of these that applies (src/c
 
 ## What's proved
 These hold for the network that the command runs (src/network.stet), with any allowed number of
-computers and frames, any contents of memory, and any messages from one faulty computer. So no script
-can put off a recovery past its deadline, or knock the healthy computers out of step.
+computers and frames, any contents of memory, and any messages from one faulty computer. So no
+script can put off a recovery past its deadline, or knock the healthy computers out of step.
 
 - On each pulse, every computer receives each healthy computer's message, and whatever was forged
   for it in place of the faulty one's. Its new memory depends on those messages, its own memory and
   the number of frames, and nothing else. A healthy computer's new frame is the one that the three
   steps above give for its verdict.
-- Seven pulses after the start, or after a healthy computer was last corrupted, the healthy computers
-  are in step. With an odd number of computers it's eight. Nothing is assumed of their memory, so no
-  saved flag is trusted. src/proofs/recovery.stet outlines why.
+- Seven pulses after the start, or after a healthy computer was last corrupted, the healthy
+  computers are in step. With an odd number of computers it's eight. Nothing is assumed of their
+  memory, so no saved flag is trusted. src/proofs/recovery.stet outlines why.
 - Computers that are in step have the same frame. Each pulse advances it by exactly one, wrapping
   at the number of frames, and leaves them in step, until a healthy computer is corrupted.
 - Corrupting the faulty computer neither knocks the others out of step nor puts off that deadline.
@@ -152,8 +152,8 @@ can put off a recovery past its deadline, or knock the healthy computers out of 
   is what a send last set it to, or honest if the message was lost since, or else as the fault left
   it. A message that no send names is left alone, and applying the sends draws no random number.
 - An explanation is made from a healthy computer's memory before and after the pulse that has just
-  run, and the very messages that it decided from. Its last line says rightly whether the verdict was
-  missing, refused or accepted, and ends with the frame that the computer went to.
+  run, and the very messages that it decided from. Its last line says rightly whether the verdict
+  was missing, refused or accepted, and ends with the frame that the computer went to.
 - The closing line says that they're in step exactly when they are, and otherwise gives the pulses
   that are left until the deadline.
 
