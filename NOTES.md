@@ -1,7 +1,13 @@
 # Notes
 
 ## Open questions
-None.
+- Should three computers be allowed to fly with a faulty one, with no promise of recovery? "Let me
+  fly three computers" asks that the other options work as they do with four, but that would break
+  rules 1, 3, 6 and 11. A proposal needs both of the other echoes, so the faulty computer has a veto:
+  one lost message resets a computer that was in step, and if it stays silent they never count
+  again. The ticket doesn't lift those rules, so they stand, and `--faulty` is refused with three.
+  That goes for a harmless fault too, such as `mirror` alone, since the rules are about whatever
+  it might send.
 
 ## Rules that must always hold
 1. However their memory is scrambled, the healthy computers get back in step within a fixed number
@@ -20,6 +26,7 @@ None.
 10. An explanation shows the very messages that the computer decided from, and the step that it
     really took. Asking for one changes no other line.
 11. No script puts off recovery past the deadline, or knocks the healthy computers out of step.
+12. Three computers take their steps by the very same rules as four or more.
 
 ## Other rules
 - Memory is all that a computer keeps between pulses. Its program, the number of frames and the
@@ -49,4 +56,7 @@ None.
 - A row that says "IN STEP" doesn't name a computer that reset just as the count wrapped to 0.
 - A frame can't be `none`, but it can be a number beyond the last frame.
 - `--fault` is refused without `--faulty`.
-- A flight that ends during a recovery says how many more pulses that could take.
+- There may be as few as three computers, but `--faulty` needs four, and so `--fault` and `--send` do
+  too. The memory of any or all of the three may still be corrupted.
+- A flight that ends during a recovery says how many more pulses that could take. Three computers
+  count down from eight, like any odd number.
