@@ -1,4 +1,5 @@
-// One agreement on a frame number, among four or more computers of which one may be faulty.
+// One agreement on a frame number, among three or more computers. Of four or more, one may be
+// faulty.
 //
 // It takes two pulses. On the first, each computer proposes its frame to all. On the second, each
 // echoes the proposals that it heard, which exposes a computer that told its peers different
@@ -12,6 +13,12 @@ pub type Word = u16
 pub data Message {
   proposal: Word,
   echoes: List<Word?>,  // Each computer's proposal from the pulse before, as the sender heard it.
+}
+
+// Whether there are enough computers to agree. Among three, a proposal needs both of the others'
+// echoes, so a faulty one could veto every verdict.
+pub fn has_enough(computers: Int, faulty: Size?) -> Bool {
+  computers >= if faulty is none { 3 } else { 4 }
 }
 
 // The word that more than half of the votes name. A missing vote counts against every word.

@@ -31,3 +31,17 @@ test "a faulty computer's echoes can't sway a close verdict" (faulty: Message?) 
   expect verdict([echoing([5, 5, 9, 5]), echoing([5, 5, 9, 9]), echoing([5, 5, 9, 9]), faulty])
     is none
 }
+
+test "among three, a proposal needs both other echoes, and a verdict needs two proposals" {
+  expect recovered_proposals([echoing([9, 5, 6]), echoing([5, 9, 7]), echoing([5, 5, 9])])
+    == [5, 5, none]
+  expect verdict([echoing([9, 5, 6]), echoing([5, 9, 7]), echoing([5, 5, 9])]) == 5
+  expect verdict([echoing([5, 5, 5]), echoing([5, 5, 7]), echoing([none, 5, 5])]) is none
+  expect verdict(List.filled(3, echoing([5, 6, 7]))) is none
+}
+
+test "three aren't enough if one is faulty, since it could veto a unanimous frame" {
+  faulty = each(none, echoing([6, 6, 6]))
+  expect verdict([echoing([5, 5, 5]), echoing([5, 5, 5]), faulty]) is none
+  expect has_enough(3, none) and not has_enough(3, 2) and has_enough(4, 2)
+}

@@ -2,7 +2,7 @@
 //
 // A healthy computer's message reaches everyone on the same pulse. What the faulty computer's links
 // deliver is up to the caller.
-import ./agreement { Message, Word }
+import ./agreement { Message, Word, has_enough }
 import ./computer { FrameCount, Memory }
 
 part proofs/pulse, proofs/recovery
@@ -20,7 +20,7 @@ pub type Network {
   // Pulses since the start, or since a healthy computer was last corrupted. No computer sees this.
   pub readonly quiet_pulses: Int,
 }
-  claim @memories.size >= 4
+  claim has_enough(@memories.size, @faulty)
   claim if @faulty is some(faulty) { faulty < @memories.size }
   claim @quiet_pulses >= 0 and has_progressed(@memories, @faulty, @frames, @quiet_pulses)
 
@@ -33,7 +33,7 @@ pub proof fn recovers(network: Network) {
 }
 
 pub fn Network.new(frames: FrameCount, faulty: Size?, take memories: List<Memory>) -> Network {
-  require memories.size >= 4
+  require has_enough(memories.size, faulty)
   require (faulty else 0) < memories.size
 
   claim result.frames == frames and result.faulty == faulty and result.memories == old memories
@@ -78,7 +78,7 @@ fn after_pulse(
   forged: [Message?],
   frames: FrameCount,
 ) -> List<Memory> {
-  require memories.size >= 4, forged.size == memories.size
+  require has_enough(memories.size, faulty), forged.size == memories.size
   claim is_pulse(memories, result, faulty, frames)
 
   after = List.filled_by(memories.size, receiver => {

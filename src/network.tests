@@ -149,6 +149,22 @@ test "scrambled computers recover and then keep counting, while one of them lies
   }
 }
 
+test "three scrambled computers recover and then keep counting" {
+  var rng = random.new(1)
+  frames: FrameCount = each(3, 4, 5, 10)
+  for _ in 0..500 {
+    var network = Network(frames, none, List.filled_by(3, _ => small_memory(edit rng, frames, 3)))
+    for pulse in 0..24 {
+      before = copy network
+      network.pulse(silence[..3])
+      if pulse >= 8 or before.is_in_step() {
+        expect before.is_in_step() and network.is_in_step()
+        expect_counting(before, network)
+      }
+    }
+  }
+}
+
 test "any bits in memory and in messages are survived" (
   frames: FrameCount,
   memories: [Memory; 4],

@@ -15,7 +15,7 @@ pub proof fn verdicts_match(
   faulty: Size?,
   proposed: [Word?],
 ) {
-  require 4 <= ours.size, theirs.size == ours.size, proposed.size == ours.size
+  require has_enough(ours.size, faulty), theirs.size == ours.size, proposed.size == ours.size
   require every sender in 0..ours.size { faulty == sender or ours[sender] == theirs[sender] }
   require every proposer in 0..ours.size {
     faulty == proposer or is_echoed(ours, faulty, proposer, proposed[proposer])
@@ -39,7 +39,7 @@ pub proof fn verdicts_match(
 
 // If the healthy computers all proposed one frame, that's the verdict.
 pub proof fn unanimous_frame_wins(inbox: [Message?], faulty: Size?, frame: Word) {
-  require 4 <= inbox.size
+  require has_enough(inbox.size, faulty)
   require every proposer in 0..inbox.size {
     faulty == proposer or is_echoed(inbox, faulty, proposer, frame)
   }
@@ -65,7 +65,7 @@ pub spec fn has_support(proposed: [Word?], faulty: Size?, frame: Word) -> Bool {
 
 // The faulty computer can't make up a verdict. It only adds one vote.
 pub proof fn verdict_has_support(inbox: [Message?], faulty: Size?, proposed: [Word?]) {
-  require 4 <= inbox.size, proposed.size == inbox.size
+  require has_enough(inbox.size, faulty), proposed.size == inbox.size
   require every proposer in 0..inbox.size {
     faulty == proposer or is_echoed(inbox, faulty, proposer, proposed[proposer])
   }
@@ -130,11 +130,13 @@ proof fn healthy_proposal_is_recovered(
   proposer: Size,
   proposal: Word?,
 ) {
-  require 4 <= inbox.size, proposer < inbox.size, is_echoed(inbox, faulty, proposer, proposal)
+  require has_enough(inbox.size, faulty),
+    proposer < inbox.size,
+    is_echoed(inbox, faulty, proposer, proposal)
 
   claim majority(echoes_of(inbox, proposer)) == proposal
 
-  liar = faulty else 0
+  liar: Int = faulty else -1
   one_vote_is_outvoted(
     echoes_of(inbox, proposer),
     if liar < proposer { liar } else { liar - 1 },
@@ -143,7 +145,8 @@ proof fn healthy_proposal_is_recovered(
 }
 
 proof fn one_vote_is_outvoted(votes: [Word?], odd: Int, common: Word?) {
-  require 3 <= votes.size, every at, vote in votes { at == odd or vote == common }
+  require every at, vote in votes { at == odd or vote == common }
+  require 3 <= votes.size or (votes.size == 2 and odd < 0)
 
   claim majority(votes) == common
 }

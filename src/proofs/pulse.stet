@@ -12,7 +12,7 @@ spec fn heard_from(memory: Memory, sender: Int) -> Word? {
 
 // The healthy computers have the same record of what each of them proposed.
 spec fn have_heard_alike(memories: [Memory], faulty: Size?) -> Bool {
-  require memories.size >= 4
+  require memories.size >= 3
 
   every index in 0..memories.size {
     every sender in 0..memories.size {
@@ -25,14 +25,14 @@ spec fn have_heard_alike(memories: [Memory], faulty: Size?) -> Bool {
 
 // That shared record, which the next verdict is about.
 spec fn proposed(memories: [Memory], faulty: Size?) -> [Word?] {
-  require memories.size >= 4
+  require memories.size >= 3
 
   range_list(0, memories.size).map(sender => heard_from(memories[witness(faulty)], sender))
 }
 
 // Whether the faulty computer could bring it about that the next verdict is this frame.
 spec fn could_win(memories: [Memory], faulty: Size?, frame: Word) -> Bool {
-  require memories.size >= 4
+  require memories.size >= 3
 
   agreement.has_support(proposed(memories, faulty), faulty, frame)
 }
@@ -55,7 +55,7 @@ spec fn have_frame(memories: [Memory], faulty: Size?, frame: Word) -> Bool {
 }
 
 spec fn are_in_step(memories: [Memory], faulty: Size?, frames: FrameCount) -> Bool {
-  require memories.size >= 4
+  require memories.size >= 3
 
   heard_from(memories[witness(faulty)], witness(faulty)) is some(last_frame)
     and last_frame < frames
@@ -68,7 +68,7 @@ spec fn are_in_step(memories: [Memory], faulty: Size?, frames: FrameCount) -> Bo
 
 // All that the other proofs need to know about a pulse. It doesn't mention the forged messages.
 spec fn is_pulse(before: [Memory], after: [Memory], faulty: Size?, frames: FrameCount) -> Bool {
-  4 <= before.size
+  3 <= before.size
     and after.size == before.size
     and (every index in 0..before.size {
       faulty == index
@@ -103,7 +103,7 @@ proof fn exchange_is_pulse(
   forged: [Message?],
   frames: FrameCount,
 ) {
-  require 4 <= before.size, after.size == before.size, forged.size == before.size
+  require has_enough(before.size, faulty), after.size == before.size, forged.size == before.size
   require every index in 0..before.size {
     after[index] == before[index].after_pulse(inbox(before, faulty, forged[index]), frames)
   }
