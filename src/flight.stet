@@ -10,7 +10,7 @@ import ./script { Send }
 import ./selection { Selection }
 import ./timeline { Layout }
 
-pub const min_computers = 4     // Three can't outvote one that lies.
+pub const min_computers = 3     // It takes a fourth to outvote one that's faulty.
 pub const max_computers = 1000  // Memory grows with the square, so a slip could use it all up.
 
 pub type ComputerCount = Int where min_computers <= it <= max_computers

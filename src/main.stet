@@ -1,6 +1,7 @@
 // The command: it turns its options into a flight plan, and prints that flight's timeline.
 import cli
 import io
+import ./agreement
 import ./computer { FrameCount }
 import ./corruption { Corruption }
 import ./faults { Fault }
@@ -13,6 +14,9 @@ import ./selection { Selection }
 const closing_pulses = 12
 
 // Shows flight computers recovering a common frame number from scrambled memory.
+//
+// Three computers can recover from any corruption, but can't outvote a faulty one, so --faulty
+// needs at least four.
 //
 // A corruption is PULSE:WHO[.PART][=VALUE], as in 5:all or 5:2.frame=7. WHO is a computer's number
 // or all. PART is frame, verdict, heard, or heardN for what it heard from computer N. VALUE is 0 to
@@ -47,8 +51,13 @@ Options is cli.Cli {
 
 fn Options.faulty_index(self) -> Size? {
   number = try @faulty
-  network.index_of(number, @computers)
+  index = network.index_of(number, @computers)
     else fail cli.invalid("recount", "--faulty isn't one of the computers")
+  if not agreement.has_enough(@computers, index) {
+    fail cli.invalid("recount", "--faulty needs at least 4 computers, since 3 can't outvote it")
+  }
+
+  index
 }
 
 fn Options.sends(self) -> List<Send> {
@@ -70,6 +79,9 @@ fn Options.explanations(self) -> List<Selection> {
 }
 
 fn Options.plan(self) -> Plan {
+  // No flight has a faulty computer that the others can't outvote.
+  claim if succeeds { result.faulty is none or result.computers >= 4 }
+
   var corruptions = List<Corruption>()
   for text in @corrupt {
     corruptions.push(corruption.parse(text, @computers) catch problem {

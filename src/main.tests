@@ -51,7 +51,8 @@ test "the seed decides the flight" with scenarios {
 
 test "a network that the rules don't cover is refused" with scenarios {
   with_tool(() => {
-    expect run_command("--computers 3") == refusal("--computers must be 4 to 1000")
+    expect run_command("--computers={each(2, 1, 0, -3)}")
+      == refusal("--computers must be 3 to 1000")
     expect run_command("--frames 2") == refusal("--frames must be 3 to 65536")
     expect run_command("--frames 65537") == refusal("--frames must be 3 to 65536")
   })
@@ -68,7 +69,7 @@ test "more than 1,000 computers are refused, however many digits that takes" wit
   )
 
   with_tool(() => {
-    expect run_command(options) == refusal("--computers must be 4 to 1000")
+    expect run_command(options) == refusal("--computers must be 3 to 1000")
   })
 }
 
@@ -81,7 +82,9 @@ test "other mistakes aren't blamed on the number of computers" with scenarios {
 
 test "the help gives the limits on computers" with scenarios {
   with_tool(() => {
-    expect run_command("--help").stdout.contains("how many computers there are (4 to 1000)")
+    help = run_command("--help").stdout
+    expect help.contains("how many computers there are (3 to 1000) (4 by default)")
+    expect help.words().list().join(" ").contains("--faulty needs at least four")
   })
 }
 
@@ -560,6 +563,154 @@ test "the help describes sends and explanations" with scenarios {
     help = run_command("--help").stdout
     expect help.contains("--send SEND") and help.contains("A send is PULSES:WHO[.PART]=VALUE")
     expect help.contains("--explain PULSES:WHO")
+  })
+}
+
+test "three scrambled computers reset, fall into step and wrap together" with scenarios {
+  options = "--computers 3"
+  expected = """
+    3 computers count from 0 to 9.
+
+    pulse |    #1    #2    #3 | verdict | status
+        0 |     5     8     8 |   split | scrambled
+        1 |     0     0     0 |    none | all reset
+        2 |     0     0     0 |       8 | all reset
+        3 |     1     1     1 |       0 | IN STEP after 3 pulses
+        4 |     2     2     2 |       0 | in step
+        5 |     3     3     3 |       1 | in step
+        6 |     4     4     4 |       2 | in step
+        7 |     5     5     5 |       3 | in step
+        8 |     6     6     6 |       4 | in step
+        9 |     7     7     7 |       5 | in step
+       10 |     8     8     8 |       6 | in step
+       11 |     9     9     9 |       7 | in step
+       12 |     0     0     0 |       8 | in step
+
+    The healthy computers are in step.
+
+    """
+  with_tool(() => {
+    expect run_command(options) == CommandResult { stdout: expected }
+  })
+}
+
+test "among three, echoes that differ recover no proposal" with scenarios {
+  options = "--computers 3 --seed 2 --explain 1:3 --pulses 4"
+  expected = """
+    3 computers count from 0 to 9.
+
+    pulse |    #1    #2    #3 | verdict | status
+        0 | 47547     1     7 |   split | scrambled
+        1 |     0     0     0 |    none | all reset
+            #3 had frame 7 and verdict 1.
+              from frame    #1    #2    #3
+                #1 47547     6     2     7
+                #2     1     3 31947     6
+                #3     7     8 22705  none
+              most        none  none  none
+            There is no verdict, so it resets to 0.
+        2 |     0     0     0 |    none | all reset
+        3 |     1     1     1 |       0 | IN STEP after 3 pulses
+        4 |     2     2     2 |       0 | in step
+
+    The healthy computers are in step.
+
+    """
+  with_tool(() => {
+    expect run_command(options) == CommandResult { stdout: expected }
+  })
+}
+
+test "two of three proposals outvote a bad frame" with scenarios {
+  options = "--computers 3 --corrupt 0:all=0 --corrupt 3:2.frame=9 --explain 5:2 --pulses 8"
+  expected = """
+    3 computers count from 0 to 9.
+
+    pulse |    #1    #2    #3 | verdict | status
+        0 |     5     8     8 |   split | scrambled
+        0 |     0     0     0 |       0 | CORRUPTED all=0
+        1 |     1     1     1 |       0 | IN STEP after 1 pulse
+        2 |     2     2     2 |       0 | in step
+        3 |     3     3     3 |       1 | in step
+        3 |     3     9     3 |       1 | CORRUPTED 2.frame=9
+        4 |     4     4     4 |       2 | recovering
+        5 |     5     5     5 |       3 | IN STEP after 2 pulses
+            #2 had frame 4 and verdict 2.
+              from frame    #1    #2    #3
+                #1     4     3     9     3
+                #2     4     3     9     3
+                #3     4     3     9     3
+              most           3     9     3
+            Verdict 3 is accepted, so it goes to 5.
+        6 |     6     6     6 |       4 | in step
+        7 |     7     7     7 |       5 | in step
+        8 |     8     8     8 |       6 | in step
+
+    The healthy computers are in step.
+
+    """
+  with_tool(() => {
+    expect run_command(options) == CommandResult { stdout: expected }
+  })
+}
+
+test "one bad record of proposals resets all three, and the ending counts down from eight"
+    with scenarios {
+  options = "--computers 3 --corrupt 0:all=0 --corrupt 3:2.heard=7 --explain 4:1 --pulses 5"
+  expected = """
+    3 computers count from 0 to 9.
+
+    pulse |    #1    #2    #3 | verdict | status
+        0 |     5     8     8 |   split | scrambled
+        0 |     0     0     0 |       0 | CORRUPTED all=0
+        1 |     1     1     1 |       0 | IN STEP after 1 pulse
+        2 |     2     2     2 |       0 | in step
+        3 |     3     3     3 |       1 | in step
+        3 |     3     3     3 |       1 | CORRUPTED 2.heard=7
+        4 |     0     0     0 |    none | all reset
+            #1 had frame 3 and verdict 1.
+              from frame    #1    #2    #3
+                #1     3     2     2     2
+                #2     3     7     7     7
+                #3     3     2     2     2
+              most        none     2  none
+            There is no verdict, so it resets to 0.
+        5 |     0     0     0 |       3 | all reset
+
+    The healthy computers will be in step within 6 more pulses.
+
+    """
+  with_tool(() => {
+    expect run_command(options) == CommandResult { stdout: expected }
+  })
+}
+
+test "with three computers, no option can name a fourth" with scenarios {
+  (options, message) = each(
+    (
+      "--corrupt 2:1.heard4=0",
+      "--corrupt \"2:1.heard4=0\": it names a computer that doesn't exist",
+    ),
+    ("--corrupt 2:4", "--corrupt 2:4: it names a computer that doesn't exist"),
+    ("--explain 2:4", "--explain 2:4: it names a computer that doesn't exist"),
+    ("--faulty 4", "--faulty isn't one of the computers"),
+  )
+
+  with_tool(() => {
+    expect run_command("--computers 3 {options}") == refusal(message)
+  })
+}
+
+// Among three, the first send would reset computers in step, and the second would stop recovery.
+test "three computers can't fly with a faulty one" with scenarios {
+  faults = Fault.all.map(fault => "--fault {fault.name}")
+  links = each(faults + ["", "--send 9:all=lost", "--send 1-12:all=lost"])
+  faulty = each(1..=3)
+  options = "--faulty {faulty} {links}"
+  with_tool(() => {
+    expect run_command("--computers 3 {options}")
+      == refusal("--faulty needs at least 4 computers, since 3 can't outvote it")
+    expect_recovery(run_command("--computers 4 {options}").stdout, 10, faulty)
   })
 }
 

@@ -68,12 +68,12 @@ grep -q '^        #1000 had frame 65535 and verdict 65535\.$' timeline
 grep -q '^            #1 65535 .* 65535  none$' timeline
 [ "$(awk '/^        / && length == 8 + 6 * 1002 && NF >= 1001' timeline | wc -l)" -eq 1002 ]
 
-for computers in 3 1001; do
+for computers in 2 1001; do
   code=0
   "$PROGRAM" --computers "$computers" --pulses 0 > timeline 2> error || code=$?
   [ "$code" = 2 ]
   [ ! -s timeline ]
-  grep -q -e '--computers must be 4 to 1000' error
+  grep -q -e '--computers must be 3 to 1000' error
 done
 
 # A timeline that can't be written is a failure.
