@@ -184,13 +184,13 @@ fn printed_rows(plan: Plan) -> List<Row> {
   rows[2..]
 }
 
-type Few = Int where 4 <= it <= 9
+type Few = Int where 3 <= it <= 9
 type Short = Int where 3 <= it <= 6
 
 test "a flight matches a plain model of the rules" (computers: Few, frames: Short, seed: u32) {
   (is_mirror, is_scripted) = each((true, false), (true, true), (false, true))
   var rng = random.new(seed)
-  faulty = Size.of(rng.between(-1, computers - 1))
+  faulty = if computers == 3 { none } else { Size.of(rng.between(-1, computers - 1)) }
   healthy = List.filled_by(computers, index => Int(index)).filter(index => faulty != index)
   send_count = if is_scripted and faulty is not none { rng.between(1, 30) } else { 0 }
   orders = List.filled_by(send_count, _ => random_order(computers, frames, healthy, edit rng))

@@ -841,6 +841,31 @@ test "the timeline shows a recovery after every corruption" (
   })
 }
 
+test "three computers recover after every corruption" (
+  strikes: List<Strike>,
+  frames: Short,
+  seed: u32,
+) with scenarios {
+  // A strike on the fourth computer hits all three.
+  options = strikes.map(strike => strike.option().replace(":4", ":all")).join(" ")
+  with_tool(() => {
+    result = run_command("--computers 3 --frames {frames} --seed {seed} {options}")
+    expect result.stdout.ends_with("The healthy computers are in step.\n")
+    expect rows(result.stdout).all(row => row.frames.size == 3)
+    expect_recovery(result.stdout, frames, none)
+  })
+}
+
+test "a flight of three may end on any pulse of a slow recovery" with scenarios {
+  pulses = each(0..=5)
+  strikes = "all=0 all.heard=1 3.frame=1 2.verdict=none".words().map(part => "--corrupt 0:{part}")
+  with_tool(() => {
+    timeline = run_command("--computers 3 {strikes.join(" ")} --pulses {pulses}").stdout
+    expect timeline.contains("IN STEP") == (pulses == 5)
+    expect_recovery(timeline, 10, none)
+  })
+}
+
 // Generated strikes soon hit a healthy computer, and so seldom show the rows in the next tests.
 test "corrupting the faulty computer on every pulse neither delays nor ends being in step" (
   fault: Fault,

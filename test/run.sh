@@ -43,6 +43,9 @@ expect_counting 65536 140000 < timeline
 grep -q '^ 99999 |' timeline
 grep -q '^100000 |' timeline
 
+"$PROGRAM" --computers 3 --frames 65536 --pulses 140000 > timeline
+expect_counting 65536 140000 < timeline
+
 "$PROGRAM" --computers 200 --pulses 20 --faulty 200 --fault lie > timeline
 expect_counting 10 20 < timeline
 
