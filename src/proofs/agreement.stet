@@ -136,17 +136,23 @@ proof fn healthy_proposal_is_recovered(
 
   claim majority(echoes_of(inbox, proposer)) == proposal
 
-  liar: Int = faulty else -1
-  one_vote_is_outvoted(
-    echoes_of(inbox, proposer),
-    if liar < proposer { liar } else { liar - 1 },
-    proposal,
-  )
+  echoes = echoes_of(inbox, proposer)
+  if faulty is some(liar) {
+    one_vote_is_outvoted(echoes, if liar < proposer { liar } else { liar - 1 }, proposal)
+  } else {
+    equal_votes_win(echoes, proposal)
+  }
 }
 
 proof fn one_vote_is_outvoted(votes: [Word?], odd: Int, common: Word?) {
-  require every at, vote in votes { at == odd or vote == common }
-  require 3 <= votes.size or (votes.size == 2 and odd < 0)
+  require 3 <= votes.size, every at, vote in votes { at == odd or vote == common }
+
+  claim majority(votes) == common
+}
+
+// Three computers rely on this, since they have only two echoes of each proposal.
+proof fn equal_votes_win(votes: [Word?], common: Word?) {
+  require 1 <= votes.size, every vote in votes { vote == common }
 
   claim majority(votes) == common
 }
