@@ -136,23 +136,16 @@ proof fn healthy_proposal_is_recovered(
 
   claim majority(echoes_of(inbox, proposer)) == proposal
 
-  echoes = echoes_of(inbox, proposer)
+  // With no faulty computer the echoes are all equal, so even the two that three computers have
+  // will do.
   if faulty is some(liar) {
-    one_vote_is_outvoted(echoes, if liar < proposer { liar } else { liar - 1 }, proposal)
-  } else {
-    equal_votes_win(echoes, proposal)
+    odd = if liar < proposer { liar } else { liar - 1 }
+    one_vote_is_outvoted(echoes_of(inbox, proposer), odd, proposal)
   }
 }
 
 proof fn one_vote_is_outvoted(votes: [Word?], odd: Int, common: Word?) {
   require 3 <= votes.size, every at, vote in votes { at == odd or vote == common }
-
-  claim majority(votes) == common
-}
-
-// Three computers rely on this, since they have only two echoes of each proposal.
-proof fn equal_votes_win(votes: [Word?], common: Word?) {
-  require 1 <= votes.size, every vote in votes { vote == common }
 
   claim majority(votes) == common
 }
