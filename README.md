@@ -43,11 +43,11 @@ repeated. Any other option is refused if it's given twice, even with the same va
 | Option | Meaning |
 |-|-|
 | `--corrupt PULSE:WHO[.PART][=VALUE]` | Overwrites memory just after that pulse, and may be repeated. WHO is a computer's number or `all`. PART is `frame`, `verdict`, `heard`, or `heardN` for what it heard from computer N. VALUE is 0 to 65535, or `none`. With no PART it strikes every part, and with no VALUE it writes noise. |
-| `--faulty N` | The computer whose messages go wrong. By default there's none. |
+| `--faulty N` | The computer whose messages go wrong. By default there's none. It needs at least four computers. |
 | `--fault NAME` | `lie` makes up numbers for each peer, `mirror` sends each peer's own message back, `repeat` delivers old messages, `vanish` loses half of them, and `mixed`, the default, does all four. With a `--send` there's no default. |
 | `--send PULSES:WHO[.PART]=VALUE` | Sets what WHO receives from the faulty computer on those pulses, and may be repeated. It needs `--faulty`. See below. |
 | `--explain PULSES:WHO` | Shows why WHO decided as it did on those pulses, and may be repeated. See below. |
-| `--computers N` | It's 4 to 1000, and 4 by default. A pulse takes time in proportion to the cube of N: about 5 seconds for 1,000. |
+| `--computers N` | It's 3 to 1000, and 4 by default. A pulse takes time in proportion to the cube of N: about 5 seconds for 1,000. |
 | `--frames N` | The count wraps to 0 after N frames. It's 3 to 65536, and 10 by default. |
 | `--pulses N` | The last pulse. By default it's 12 after the last corruption or send. |
 | `--seed N` | The same options and seed give the same flight. |
@@ -58,6 +58,40 @@ repeated. Any other option is refused if it's given twice, even with the same va
 
 It exits with 0 when it has printed a timeline, with 1 if that couldn't be written, and with 2 for a
 mistake in the options. A closed pipe ends it quietly, with 141.
+
+## Three computers
+Three computers follow the same rules as four or more, and recover from any corruption. A proposal
+is recovered only when both of the others echo the same number, and a verdict needs two of the three
+proposals. Here two of them outvote a bad frame:
+
+    $ tmp/main --computers 3 --corrupt 0:all=0 --corrupt 3:2.frame=9 --explain 5:2 --pulses 8
+    3 computers count from 0 to 9.
+
+    pulse |    #1    #2    #3 | verdict | status
+        0 |     5     8     8 |   split | scrambled
+        0 |     0     0     0 |       0 | CORRUPTED all=0
+        1 |     1     1     1 |       0 | IN STEP after 1 pulse
+        2 |     2     2     2 |       0 | in step
+        3 |     3     3     3 |       1 | in step
+        3 |     3     9     3 |       1 | CORRUPTED 2.frame=9
+        4 |     4     4     4 |       2 | recovering
+        5 |     5     5     5 |       3 | IN STEP after 2 pulses
+            #2 had frame 4 and verdict 2.
+              from frame    #1    #2    #3
+                #1     4     3     9     3
+                #2     4     3     9     3
+                #3     4     3     9     3
+              most           3     9     3
+            Verdict 3 is accepted, so it goes to 5.
+        6 |     6     6     6 |       4 | in step
+        7 |     7     7     7 |       5 | in step
+        8 |     8     8     8 |       6 | in step
+
+    The healthy computers are in step.
+
+None of the three can be faulty: `--faulty` is refused, and `--fault` and `--send` need it. A faulty
+computer's echo would be one of only two, which gives it a veto. By losing one message it could reset
+a computer that was in step, and by staying silent it could keep them all at frame 0 for ever.
 
 ## Scripting the faulty computer
 In `--send PULSES:WHO[.PART]=VALUE`:
@@ -128,9 +162,11 @@ those (src/agreement.stet). Then it takes the first of these that applies (src/c
 
 ## What's proved
 These hold for the network that the command runs (src/network.stet), with any allowed number of
-computers and frames, any contents of memory, and any messages from one faulty computer. So no
-script can put off a recovery past its deadline, or knock the healthy computers out of step.
+computers and frames, any contents of memory, and any messages from one faulty computer among four
+or more. So no script can put off a recovery past its deadline, or knock the healthy computers out
+of step.
 
+- No flight of three has a faulty computer.
 - On each pulse, every computer receives each healthy computer's message, and whatever was forged
   for it in place of the faulty one's. Its new memory depends on those messages, its own memory and
   the number of frames, and nothing else. A healthy computer's new frame is the one that the three
@@ -162,10 +198,11 @@ that pulse, that a receiver knows who sent each message, and that the machine th
 simulation has enough memory. They stop at the network and at those pieces of text.
 
 ## What's only tested
-- That the deadlines are as short as these rules allow. Tests pin a recovery of seven pulses with
-  four computers, one of eight with five, and the slow recovery above, which takes six.
+- That the deadlines for four or more computers are as short as these rules allow. Tests pin a
+  recovery of seven pulses with four computers, one of eight with five, and the slow recovery above,
+  which takes six. Three share the deadline of eight, but the slowest that's known takes five.
 - That a verdict is exactly the majority described above, when the healthy computers weren't
-  unanimous. Flights of four to nine computers are compared with a plain model of the rules.
+  unanimous. Flights of three to nine computers are compared with a plain model of the rules.
 - Reading the options, applying each corruption to the right memory at the right pulse, and the five
   kinds of fault. That includes a lie's echoes being made up, since the proof only counts them.
 - That a script doesn't shift the fault's later random choices, that `repeat` repeats a scripted

@@ -8,7 +8,8 @@ import ./computer { FrameCount, Memory }
 part proofs/pulse, proofs/recovery
 
 // The most pulses that a recovery can take. With an odd number of computers, the healthy ones can
-// split evenly, and the faulty one gains a pulse by siding with each half in turn.
+// split evenly, and the faulty one gains a pulse by siding with each half in turn. Three have no
+// faulty one and don't need so long, but they're given the same deadline as any odd number.
 pub fn recovery_pulses(computers: Int) -> Int {
   if computers % 2 == 0 { 7 } else { 8 }
 }
