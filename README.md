@@ -161,41 +161,53 @@ those (src/agreement.stet). Then it takes the first of these that applies (src/c
 3. Go to the verdict plus two, since the verdict is about two pulses ago.
 
 ## What's proved
-These hold for the network that the command runs (src/network.stet), with any allowed number of
-computers and frames, any contents of memory, and any messages from one faulty computer among four
-or more. So no script can put off a recovery past its deadline, or knock the healthy computers out
-of step.
+These hold for any allowed number of computers and frames, any contents of memory, and any messages
+from one faulty computer among four or more. So no script can put off a recovery past its deadline,
+or knock the healthy computers out of step.
 
-- No flight of three has a faulty computer.
-- On each pulse, every computer receives each healthy computer's message, and whatever was forged
-  for it in place of the faulty one's. Its new memory depends on those messages, its own memory and
-  the number of frames, and nothing else. A healthy computer's new frame is the one that the three
-  steps above give for its verdict.
+The computers (src/network.stet):
+
 - Seven pulses after the start, or after a healthy computer was last corrupted, the healthy
-  computers are in step. With an odd number of computers it's eight. Nothing is assumed of their
-  memory, so no saved flag is trusted. src/proofs/recovery.stet outlines why.
+  computers are in step. With an odd number of computers the deadline is eight. Nothing is assumed
+  of their memory, so no saved flag is trusted. src/proofs/recovery.stet outlines why.
 - Computers that are in step have the same frame. Each pulse advances it by exactly one, wrapping
   at the number of frames, and leaves them in step, until a healthy computer is corrupted.
-- Corrupting the faulty computer neither knocks the others out of step nor puts off that deadline.
-- No memory or message makes a pulse crash or hang.
 - If the healthy computers all go from one frame to the next, other than by wrapping, they're in
   step.
-- The status that's chosen for a row says "in step" whenever they are. The opening row's and a
-  pulse's say so only then. A pulse's row is given the same forged messages that were delivered.
+- Corrupting the faulty computer neither knocks the others out of step nor puts off the deadline.
+- A healthy computer's message reaches everyone unchanged. Each computer decides from its messages,
+  its own memory and the number of frames, and nothing else.
+- A healthy computer's new frame is the one that the three steps above give for its verdict.
+- No memory or message makes a pulse crash or hang.
+- No flight of three has a faulty computer.
+
+The faulty computer's messages:
+
+- What's scripted is what arrives. A message is lost if its last send is `lost`. Otherwise the last
+  send to set a part wins, and a `lost` undoes the sends before it. The other parts are as the fault
+  left them, or honest if the message had been lost.
+- Sends leave alone any message that they don't name, and use no random numbers.
 - With `--fault lie`, each peer gets a message on every pulse, with an echo for every computer,
   unless its last send for that pulse is `lost`.
-- What's scripted is what arrives. A message is lost if its last send is `lost`. Otherwise each part
-  is what a send last set it to, or honest if the message was lost since, or else as the fault left
-  it. A message that no send names is left alone, and applying the sends draws no random number.
-- An explanation is made from a healthy computer's memory before and after the pulse that has just
-  run, and the very messages that it decided from. Its last line says rightly whether the verdict
-  was missing, refused or accepted, and ends with the frame that the computer went to.
+
+The words that are chosen for the timeline:
+
+- A row's status says "in step" whenever the healthy computers are, and never when they aren't. For
+  a corruption's row, the "never" is only tested.
+- A pulse's row is made from the faulty computer's messages as they really arrived.
+- An explanation is made from the computer's real memory, before and after that pulse, and the very
+  messages that it decided from. Its last sentence says rightly whether the verdict was missing,
+  refused or accepted, and which frame the computer went to.
 - The closing line says that they're in step exactly when they are, and otherwise gives the pulses
   that are left until the deadline.
 
-The proofs take it that the pulse is shared, that a healthy computer's message reaches everyone on
-that pulse, that a receiver knows who sent each message, and that the machine that runs the
-simulation has enough memory. They stop at the network and at those pieces of text.
+The proofs don't cover reading what you type, or printing. It's only tested that the flight is the
+one that you asked for, that each status and the closing line are about the right pulse, and that
+the chosen words and numbers are the ones that are printed.
+
+The proofs assume that the pulse is shared, that a healthy computer's message arrives on the pulse
+that it's sent, that a receiver knows who sent each message, and that the machine that runs the
+simulation has enough memory.
 
 ## What's only tested
 - That the deadlines for four or more computers are as short as these rules allow. Tests pin a
