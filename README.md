@@ -89,9 +89,10 @@ proposals. Here two of them outvote a bad frame:
 
     The healthy computers are in step.
 
-None of the three can be faulty: `--faulty` is refused, and `--fault` and `--send` need it. A faulty
-computer's echo would be one of only two, which gives it a veto. By losing one message it could reset
-a computer that was in step, and by staying silent it could keep them all at frame 0 for ever.
+None of the three can be faulty: `--faulty` is refused, even with a harmless fault such as `mirror`,
+and `--fault` and `--send` need it. A faulty computer's echo would be one of only two, which gives
+it a veto. By losing one message it could reset a computer that was in step, and by staying silent
+it could keep them all at frame 0 for ever.
 
 ## Scripting the faulty computer
 In `--send PULSES:WHO[.PART]=VALUE`:
