@@ -130,34 +130,18 @@ fn expect_counting(before: Network, after: Network) {
   expect after.healthy_frames().all(other => other == (frame + 1) % before.frames)
 }
 
-test "scrambled computers recover and then keep counting, while one of them lies" {
+test "scrambled computers recover and then keep counting, even if one of four or more lies" {
   var rng = random.new(1)
-  computers = each(4, 5, 7)
+  (computers, flights) = each((3, 500), (4, 200), (5, 200), (7, 200))
   frames: FrameCount = each(3, 4, 5, 10)
-  for _ in 0..200 {
-    faulty = Size.of(rng.between(-1, computers - 1))
+  for _ in 0..flights {
+    faulty = if computers == 3 { none } else { Size.of(rng.between(-1, computers - 1)) }
     memories = List.filled_by(computers, _ => small_memory(edit rng, frames, computers))
     var network = Network(frames, faulty, memories)
     for pulse in 0..24 {
       before = copy network
       network.pulse_with_lies(edit rng)
       if pulse >= 7 + computers % 2 or before.is_in_step() {
-        expect before.is_in_step() and network.is_in_step()
-        expect_counting(before, network)
-      }
-    }
-  }
-}
-
-test "three scrambled computers recover and then keep counting" {
-  var rng = random.new(1)
-  frames: FrameCount = each(3, 4, 5, 10)
-  for _ in 0..500 {
-    var network = Network(frames, none, List.filled_by(3, _ => small_memory(edit rng, frames, 3)))
-    for pulse in 0..24 {
-      before = copy network
-      network.pulse(silence[..3])
-      if pulse >= 8 or before.is_in_step() {
         expect before.is_in_step() and network.is_in_step()
         expect_counting(before, network)
       }

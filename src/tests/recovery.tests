@@ -146,40 +146,32 @@ table Part   | suffix: Str {
   one_heard  | ".heard2"
 }
 
-fn Strike.option(self) -> Text {
-  who = if @victim is some(victim) { "{victim}" } else { "all" }
+// A strike on a computer that the flight doesn't have hits them all.
+fn Strike.option(self, computers: Int) -> Text {
+  who = if @victim is some(victim) and victim <= computers { "{victim}" } else { "all" }
   value = if @value is some(word) { "={word}" } else { "" }
   "--corrupt {@pulse}:{who}{@part.suffix}{value}"
 }
 
-test "the timeline shows a recovery after every corruption" (
+test "the timeline shows a recovery after every corruption, of three computers or four" (
   strikes: List<Strike>,
   frames: Short,
-  faulty: Victim,
+  liar: Victim,
   fault: Fault,
+  seed: u32,
 ) with scenarios {
-  options = strikes.map(strike => strike.option()).join(" ")
+  faulty: Int? = each(none, liar)
+  computers = if faulty is none { 3 } else { 4 }
+  links = if faulty is none { "" } else { "--faulty {liar} --fault {fault.name}" }
+  options = strikes.map(strike => strike.option(computers)).join(" ")
   with_tool(() => {
-    result = run_command("--frames {frames} --faulty {faulty} --fault {fault.name} {options}")
+    result =
+      run_command("--computers {computers} --frames {frames} --seed {seed} {links} {options}")
     expect result.stdout.ends_with("The healthy computers are in step.\n")
+    expect rows(result.stdout).all(row => row.frames.size == 3)
     expect Set.of(rows(result.stdout).filter(row => row.is_corruption()).map(row => row.pulse))
       == Set.of(strikes.map(strike => Int(strike.pulse)))
     expect_recovery(result.stdout, frames, faulty)
-  })
-}
-
-test "three computers recover after every corruption" (
-  strikes: List<Strike>,
-  frames: Short,
-  seed: u32,
-) with scenarios {
-  // A strike on the fourth computer hits all three.
-  options = strikes.map(strike => strike.option().replace(":4", ":all")).join(" ")
-  with_tool(() => {
-    result = run_command("--computers 3 --frames {frames} --seed {seed} {options}")
-    expect result.stdout.ends_with("The healthy computers are in step.\n")
-    expect rows(result.stdout).all(row => row.frames.size == 3)
-    expect_recovery(result.stdout, frames, none)
   })
 }
 
@@ -218,7 +210,7 @@ test "no script delays or ends being in step, and explaining it changes no other
 ) with scenarios {
   links = if fault is some(kind) { "--faulty 4 --fault {kind.name}" } else { "--faulty 4" }
   sends = orders.map(order => order.option()).join(" ")
-  options = "{links} --frames {frames} --seed {seed} {strike.option()} {sends}"
+  options = "{links} --frames {frames} --seed {seed} {strike.option(4)} {sends}"
   explains = orders.map(order => "--explain {order.target()}").join(" ")
   with_tool(() => {
     timeline = run_command(options).stdout
