@@ -9,7 +9,7 @@ type Cells = List<Int?>
 fn Model.message(self, author: Int) -> Cells { [@frames[author]] + @heard[author] }
 
 // A send, as it's written and as the cells that it sets. It sets none if it loses the message.
-data Order {
+data ModelSend {
   target: Text,
   change: Text,
   pulses: List<Int>,
@@ -18,21 +18,21 @@ data Order {
   value: Int?,
 }
 
-fn Order.covers(self, pulse: Int, index: Int) -> Bool {
+fn ModelSend.covers(self, pulse: Int, index: Int) -> Bool {
   @pulses.has(pulse) and @receivers.has(index)
 }
 
-data Links { faulty: Size?, is_mirror: Bool, orders: List<Order> }
+data Links { faulty: Size?, is_mirror: Bool, sends: List<ModelSend> }
 
 fn Model.inbox(self, links: Links, pulse: Int, receiver: Int) -> List<Cells> {
   List.filled_by(@frames.size, sender => {
     if links.faulty != sender or sender == receiver { return @message(sender) }
     var message = @message(if links.is_mirror { receiver } else { sender })
-    for order in links.orders {
-      if not order.covers(pulse, receiver) { continue }
+    for send in links.sends {
+      if not send.covers(pulse, receiver) { continue }
       if message.is_empty() { message = @message(sender) }
-      if order.cells.is_empty() { message.clear() }
-      for cell in order.cells { message[cell] = order.value }
+      if send.cells.is_empty() { message.clear() }
+      for cell in send.cells { message[cell] = send.value }
     }
 
     message
@@ -41,7 +41,7 @@ fn Model.inbox(self, links: Links, pulse: Int, receiver: Int) -> List<Cells> {
 
 fn span(first: Int, last: Int) -> List<Int> { List.filled_by(last + 1 - first, at => first + at) }
 
-fn random_order(computers: Int, frames: Int, healthy: [Int], edit rng: random.Rng) -> Order {
+fn random_send(computers: Int, frames: Int, healthy: [Int], edit rng: random.Rng) -> ModelSend {
   first = rng.between(1, 30)
   last = first + rng.below(6)
   receiver = healthy.get(rng.below(healthy.size + 1))
@@ -59,7 +59,7 @@ fn random_order(computers: Int, frames: Int, healthy: [Int], edit rng: random.Rn
   who = if receiver is some(index) { "{index + 1}" } else { "all" }
   receivers = healthy.filter(index => receiver is none or receiver == index)
   target = "{first}-{last}:{who}"
-  Order { target, change, pulses: span(first, last), receivers, cells, value }
+  ModelSend { target, change, pulses: span(first, last), receivers, cells, value }
 }
 
 fn majority_of(votes: [Int?]) -> Int? {
@@ -148,11 +148,11 @@ fn word_text(word: Int?) -> Text {
 }
 
 // `status` is what the row says unless the computers are in step, which the model doesn't judge.
-data Row { pulse: Text, frames: Text, verdict: Text, status: Text, explained: Text = "" }
+data ComparedRow { pulse: Text, frames: Text, verdict: Text, status: Text, explained: Text = "" }
 
-fn Model.row(self, pulse: Int, healthy: [Int], status: Str) -> Row {
+fn Model.row(self, pulse: Int, healthy: [Int], status: Str) -> ComparedRow {
   verdicts = Set.of(healthy.map(index => word_text(@verdicts[index]))).keys()
-  Row {
+  ComparedRow {
     pulse: "{pulse}",
     frames: healthy.map(index => word_text(@frames[index])).join(" "),
     verdict: if verdicts.size > 1 { "split" } else { verdicts[0] },
@@ -167,14 +167,14 @@ fn reset_text(resets: [Int], healthy: [Int]) -> Text {
 }
 
 // The rows that follow the opening scramble.
-fn printed_rows(plan: Plan) -> List<Row> {
+fn printed_rows(plan: Plan) -> List<ComparedRow> {
   var text = ""
   fly(plan, piece => text.add(piece.utf8_lossy()))
-  var rows = List<Row>()
+  var rows = List<ComparedRow>()
   for line in text.lines() {
     columns = line.split('|').map(column => column.words().list().join(" "))
     if columns is [pulse, frames, .., verdict, status] {
-      rows.push(Row { pulse, frames, verdict, status })
+      rows.push(ComparedRow { pulse, frames, verdict, status })
     } else if line.starts_with("        ") {
       edit row = rows[rows.size - 1]
       row.explained += if row.explained.is_empty() { columns[0] } else { " {columns[0]}" }
@@ -184,30 +184,38 @@ fn printed_rows(plan: Plan) -> List<Row> {
   rows[2..]
 }
 
-type Few = Int where 3 <= it <= 9
-type Short = Int where 3 <= it <= 6
+type ThreeToNine = Int where 3 <= it <= 9
+pub type FewFrames = Int where 3 <= it <= 6  // So few that a short flight often wraps.
 
-test "a flight matches a plain model of the rules" (computers: Few, frames: Short, seed: u32) {
+test "a flight matches a plain model of the rules" (
+  computers: ThreeToNine,
+  frames: FewFrames,
+  seed: u32,
+) {
   (is_mirror, is_scripted) = each((true, false), (true, true), (false, true))
   var rng = random.new(seed)
   faulty = if computers == 3 { none } else { Size.of(rng.between(-1, computers - 1)) }
   healthy = List.filled_by(computers, index => Int(index)).filter(index => faulty != index)
   send_count = if is_scripted and faulty is not none { rng.between(1, 30) } else { 0 }
-  orders = List.filled_by(send_count, _ => random_order(computers, frames, healthy, edit rng))
-  links = Links { faulty, is_mirror, orders }
+  scripted = List.filled_by(send_count, _ => random_send(computers, frames, healthy, edit rng))
+  links = Links { faulty, is_mirror, sends: scripted }
 
   // Only the pulses and receivers of these are used.
-  asked = List.filled_by(rng.below(8), _ => random_order(computers, frames, healthy, edit rng))
+  asked = List.filled_by(rng.below(8), _ => random_send(computers, frames, healthy, edit rng))
   zeros: List<Int?> = List.filled(computers, 0)
   var model = Model { frames: zeros, heard: List.filled(computers, zeros), verdicts: zeros }
   var strikes: List<Text> = ["0:all=0"]
-  var expected: List<Row> = [model.row(0, healthy, "CORRUPTED all=0")]
+  var expected: List<ComparedRow> = [model.row(0, healthy, "CORRUPTED all=0")]
   pulses = 40
   for pulse in 1..=pulses {
     (resets, blocks) = model.pulse(pulse, frames, links)
-    named = healthy.filter(index => asked.any(order => order.covers(pulse, index)))
+    named = healthy.filter(index => asked.any(send => send.covers(pulse, index)))
     explained = named.map(index => blocks[index]).join(" ")
-    expected.push(Row { ..model.row(pulse, healthy, reset_text(resets, healthy)), explained })
+    expected.push(ComparedRow {
+      ..model.row(pulse, healthy, reset_text(resets, healthy)),
+      explained,
+    })
+
     if rng.below(3) > 0 { continue }
 
     count = rng.between(1, 8)
@@ -217,10 +225,10 @@ test "a flight matches a plain model of the rules" (computers: Few, frames: Shor
   }
 
   corruptions = strikes.map(text => corruption.parse(text, computers))
-  sends = orders.map(
-    order => script.parse("{order.target}{order.change}", computers, faulty else panic("no sender"))
+  sends = scripted.map(
+    send => script.parse("{send.target}{send.change}", computers, faulty else panic("no sender"))
   )
-  explanations = asked.map(order => selection.parse(order.target, computers, faulty))
+  explanations = asked.map(send => selection.parse(send.target, computers, faulty))
   fault: Fault? = if is_mirror { :mirror } else { none }
   printed = printed_rows(Plan {
     computers,
@@ -243,6 +251,6 @@ test "a flight matches a plain model of the rules" (computers: Few, frames: Shor
       row.status.trim_suffix(", but in step")
     }
 
-    expect Row { ..row, status } == expected[at]
+    expect ComparedRow { ..row, status } == expected[at]
   }
 }

@@ -30,15 +30,15 @@ fn Network.healthy_frames(self) -> List<Int> {
   frames
 }
 
-// Four computers that have been counting, and are at frame 6 of 10. The last is faulty.
-fn counting() -> Network {
-  Network(10, 3, List.filled(4, Memory { frame: 6, heard: [5, 5, 5, 5], verdict: 4 }))
+// Four computers that have been counting, and are at frame 6 of 10.
+pub fn counting(faulty: Size?) -> Network {
+  Network(10, faulty, List.filled(4, Memory { frame: 6, heard: [5, 5, 5, 5], verdict: 4 }))
 }
 
-const silence: List<Message?> = [none, none, none, none]
+pub const silence: List<Message?> = [none, none, none, none]
 
 test "computers in step count and wrap together without the faulty one" {
-  var network = counting()
+  var network = counting(faulty: 3)
   for frame in [7, 8, 9, 0, 1, 2] {
     network.pulse(silence)
     expect network.is_in_step() and network.healthy_frames() == [frame, frame, frame]
@@ -46,7 +46,7 @@ test "computers in step count and wrap together without the faulty one" {
 }
 
 test "each computer hears what was forged for it, in the faulty one's place" {
-  var network = counting()
+  var network = counting(faulty: 3)
   lie = Message { proposal: 8, echoes: [] }
   network.pulse([lie, none, Message { ..lie, proposal: 3 }, Message { ..lie, proposal: 1 }])
   expect network.memories.map(memory => memory.heard)
@@ -66,7 +66,7 @@ test "equal frames aren't in step if a reset is on its way" {
 }
 
 test "only a healthy computer's memory matters" (memory: Memory) {
-  var network = counting()
+  var network = counting(faulty: 3)
   network.corrupt(3, memory)
   expect network.is_in_step()
 

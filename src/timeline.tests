@@ -1,11 +1,7 @@
 import ./computer { Memory }
+import ./network { counting, silence }
 
 const layout = Layout(4, 1)
-const silence: List<Message?> = [none, none, none, none]
-
-fn counting() -> Network {
-  Network(10, none, List.filled(4, Memory { frame: 6, heard: [5, 5, 5, 5], verdict: 4 }))
-}
 
 fn next_row(before: Network) -> Text {
   var after = copy before
@@ -14,12 +10,12 @@ fn next_row(before: Network) -> Text {
 }
 
 test "a wrap isn't shown as a reset" {
-  last = Network(7, none, counting().memories)
+  last = Network(7, none, counting(faulty: none).memories)
   expect next_row(last) == "    1 |     0     0     0     0 |       5 | in step\n"
 }
 
 test "a row names the computers that reset" {
-  var network = counting()
+  var network = counting(faulty: none)
   for index in [1, 2] {
     network.corrupt(index, Memory { ..network.memories[index], verdict: 9 })
   }
@@ -29,13 +25,13 @@ test "a row names the computers that reset" {
 }
 
 test "any one healthy computer can split the verdict" {
-  var network = counting()
+  var network = counting(faulty: none)
   network.corrupt(each(0..4), Memory { ..network.memories[0], verdict: none })
   expect verdict(network) == "split"
 }
 
 test "a row shows what the faulty computer sent to each peer, in place of its frame" {
-  before = Network(10, 1, counting().memories)
+  before = counting(faulty: 1)
   lie = Message { proposal: 65_535, echoes: [] }
   forged: List<Message?> = [lie, lie, none, Message { ..lie, proposal: 3 }]
   var after = copy before
@@ -51,7 +47,7 @@ test "a row shows what the faulty computer sent to each peer, in place of its fr
 }
 
 test "the ending says how long an unfinished recovery may take" {
-  var network = counting()
+  var network = counting(faulty: none)
   expect ending(network) == "\nThe healthy computers are in step.\n"
   network.corrupt(0, Memory { ..network.memories[0], frame: 3 })
   network.pulse(silence)

@@ -3,6 +3,7 @@
 import server/scenarios { run_command }
 import ../computer { FrameCount }
 import ../faults { Fault }
+import ../flight { FewFrames }
 import ../main { with_tool }
 import ./reader { Row, expect_recovery, rows }
 
@@ -113,10 +114,10 @@ test "corrupting the faulty computer on every pulse neither delays nor ends bein
   })
 }
 
-type Few = Int where 4 <= it <= 7
+type FourToSeven = Int where 4 <= it <= 7
 
 test "the timeline shows a lasting recovery under every fault" (
-  computers: Few,
+  computers: FourToSeven,
   frames: FrameCount,
   faulty: u8,
   fault: Fault,
@@ -132,31 +133,30 @@ test "the timeline shows a lasting recovery under every fault" (
   })
 }
 
-type Early = Int where 0 <= it <= 30
-type Victim = Int where 1 <= it <= 4
-type Short = Int where 3 <= it <= 6
+type UpTo30 = Int where 0 <= it <= 30
+type OneOfFour = Int where 1 <= it <= 4
 
-data Strike { pulse: Early, victim: Victim?, part: Part, value: Early? }
+data DrawnStrike { pulse: UpTo30, victim: OneOfFour?, part: DrawnPart, value: UpTo30? }
 
-table Part   | suffix: Str {
-  everything | ""
-  frame      | ".frame"
-  verdict    | ".verdict"
-  heard      | ".heard"
-  one_heard  | ".heard2"
+table DrawnPart | suffix: Str {
+  everything    | ""
+  frame         | ".frame"
+  verdict       | ".verdict"
+  heard         | ".heard"
+  one_heard     | ".heard2"
 }
 
 // A strike on a computer that the flight doesn't have hits them all.
-fn Strike.option(self, computers: Int) -> Text {
+fn DrawnStrike.option(self, computers: Int) -> Text {
   who = if @victim is some(victim) and victim <= computers { "{victim}" } else { "all" }
   value = if @value is some(word) { "={word}" } else { "" }
   "--corrupt {@pulse}:{who}{@part.suffix}{value}"
 }
 
 test "the timeline shows a recovery after every corruption, of three computers or four" (
-  strikes: List<Strike>,
-  frames: Short,
-  liar: Victim,
+  strikes: List<DrawnStrike>,
+  frames: FewFrames,
+  liar: OneOfFour,
   fault: Fault,
   seed: u32,
 ) with scenarios {
@@ -175,20 +175,26 @@ test "the timeline shows a recovery after every corruption, of three computers o
   })
 }
 
-type Opening = Int where 1 <= it <= 12
-type Peer = Int where 1 <= it <= 3
-type Small = Int where 0 <= it <= 6
+type FirstPulse = Int where 1 <= it <= 12
+type OneOfThree = Int where 1 <= it <= 3
+type SmallWord = Int where 0 <= it <= 6
 
-data Order { first: Opening, extra: Early, receiver: Peer?, change: Change, word: Small }
+data DrawnSend {
+  first: FirstPulse,
+  extra: UpTo30,
+  receiver: OneOfThree?,
+  change: DrawnChange,
+  word: SmallWord,
+}
 
-type Change = lost | everything | frame | echoes | no_echoes | one_echo(Victim)
+type DrawnChange = lost | everything | frame | echoes | no_echoes | one_echo(OneOfFour)
 
-fn Order.target(self) -> Text {
+fn DrawnSend.target(self) -> Text {
   who = if @receiver is some(receiver) { "{receiver}" } else { "all" }
   "{@first}-{@first + @extra}:{who}"
 }
 
-fn Order.option(self) -> Text {
+fn DrawnSend.option(self) -> Text {
   change = match @change {
     :lost => "=lost"
     :everything => "={@word}"
@@ -202,16 +208,16 @@ fn Order.option(self) -> Text {
 }
 
 test "no script delays or ends being in step, and explaining it changes no other line" (
-  orders: List<Order>,
-  strike: Strike,
-  frames: Short,
+  sends: List<DrawnSend>,
+  strike: DrawnStrike,
+  frames: FewFrames,
   fault: Fault?,
   seed: u32,
 ) with scenarios {
   links = if fault is some(kind) { "--faulty 4 --fault {kind.name}" } else { "--faulty 4" }
-  sends = orders.map(order => order.option()).join(" ")
-  options = "{links} --frames {frames} --seed {seed} {strike.option(4)} {sends}"
-  explains = orders.map(order => "--explain {order.target()}").join(" ")
+  script = sends.map(send => send.option()).join(" ")
+  options = "{links} --frames {frames} --seed {seed} {strike.option(4)} {script}"
+  explains = sends.map(send => "--explain {send.target()}").join(" ")
   with_tool(() => {
     timeline = run_command(options).stdout
     expect timeline.ends_with("The healthy computers are in step.\n")
@@ -219,6 +225,6 @@ test "no script delays or ends being in step, and explaining it changes no other
 
     explained = run_command("{options} {explains}").stdout
     expect explained.lines().filter(line => not line.starts_with("        ")) == timeline.lines()
-    expect (explained == timeline) == orders.is_empty()
+    expect (explained == timeline) == sends.is_empty()
   })
 }
