@@ -134,3 +134,27 @@ test "a send edits one echo, while the fault goes on losing messages" with scena
     expect run_command(options) == CommandResult { stdout: expected }
   })
 }
+
+test "an attack that's cut short ends with the one pulse that's left" with scenarios {
+  options = "--faulty 4 --corrupt 0:all=0 --corrupt 0:1.heard=1 --corrupt 0:all.frame=1 "
+    + "--send 1:3=lost --send 4:all=lost --pulses 6"
+  expected = """
+    4 computers count from 0 to 9. #4 follows a script.
+
+    pulse |    #1    #2    #3 |  to#1  to#2  to#3 | verdict | status
+        0 |     5     0     3 |                   |   split | scrambled
+        0 |     1     1     1 |                   |       0 | CORRUPTED all=0 1.heard=1 all.frame=1
+        1 |     2     2     0 |     1     1  lost |   split | #3 reset
+        2 |     3     3     0 |     2     2     2 |       1 | #3 reset
+        3 |     4     4     1 |     3     3     3 |       2 | recovering
+        4 |     5     5     5 |  lost  lost  lost |       3 | recovering
+        5 |     0     0     0 |     5     5     5 |    none | all reset
+        6 |     0     0     0 |     0     0     0 |       5 | all reset
+
+    The healthy computers will be in step within 1 more pulse.
+
+    """
+  with_tool(() => {
+    expect run_command(options) == CommandResult { stdout: expected }
+  })
+}

@@ -114,6 +114,19 @@ test "a corruption that can't happen is refused" with scenarios {
   })
 }
 
+test "a mistake in a corruption is quoted, with the reason" with scenarios {
+  (corruption, message) = each(
+    ("2-3:1", "2-3:1: it has to begin with a pulse and a colon, as in 5:all or 5:2.frame=7"),
+    ("2:1.clock", "2:1.clock: the parts of memory are frame, verdict, heard and heardN"),
+    ("2:1.verdict=lost", "\"2:1.verdict=lost\": a value is 0 to 65535, or none"),
+    ("2:1.frame=none", "\"2:1.frame=none\": a frame can't be none"),
+  )
+
+  with_tool(() => {
+    expect run_command("--corrupt {corruption}") == refusal("--corrupt {message}")
+  })
+}
+
 test "a send that can't happen is refused" with scenarios {
   with_tool(() => {
     expect run_command("--send 3:1=0") == refusal("--send needs --faulty")
@@ -128,6 +141,7 @@ test "a mistake in a send is quoted, with the reason" with scenarios {
     ("3:5=0", "it names a computer that doesn't exist"),
     ("0:1=0", "the first pulse with messages is 1"),
     ("3:1=none", "only an echo can be none"),
+    ("2:1.echo=65536", "a value is 0 to 65535, none or lost"),
   )
 
   with_tool(() => {
@@ -147,5 +161,30 @@ test "an explanation that can't be given is refused" with scenarios {
 
   with_tool(() => {
     expect run_command("--faulty 4 --explain {options}") == refusal("--explain {message}")
+  })
+}
+
+test "of several mistakes, a corruption's is reported first and an explanation's last"
+    with scenarios {
+  (options, message) = each(
+    (
+      "--faulty 9 --send 1:9=0 --corrupt 6:9",
+      "--corrupt 6:9: it names a computer that doesn't exist",
+    ),
+    ("--faulty 9 --send 1:9=0 --corrupt 6:1", "--faulty isn't one of the computers"),
+    ("--send 1:9=0 --corrupt 6:1", "--send needs --faulty"),
+    (
+      "--faulty 4 --send 1:1 --corrupt 6:1",
+      "--send 1:1: it has to end with a value, as in 5:all=7 or 3-9:2.echo1=none",
+    ),
+    ("--faulty 4 --send 7:1=0 --corrupt 6:1", "--corrupt comes after the last pulse"),
+    ("--faulty 4 --send 7:1=0", "--send comes after the last pulse"),
+    ("--faulty 9 --corrupt 6:1", "--corrupt comes after the last pulse"),
+    ("--faulty 9", "--faulty isn't one of the computers"),
+    ("--faulty 4", "--explain 0:1: the first pulse with messages is 1"),
+  )
+
+  with_tool(() => {
+    expect run_command("--pulses 5 --explain 6:1 --explain 0:1 {options}") == refusal(message)
   })
 }

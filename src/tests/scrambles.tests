@@ -107,3 +107,60 @@ test "a corruption may be repeated, even with the same text" with scenarios {
       == CommandResult { stdout: expected }
   })
 }
+
+test "a corruption may strike the faulty computer, or erase a verdict or a proposal"
+    with scenarios {
+  options = "--frames 3 --faulty 1 --fault mirror --corrupt 0:all=0 --corrupt 2:1=65535 "
+    + "--corrupt 4:3.verdict=none --corrupt 4:2.heard4=none --pulses 9"
+  expected = """
+    4 computers count from 0 to 2. #1 sends each peer's message back to it.
+
+    pulse |    #2    #3    #4 |  to#2  to#3  to#4 | verdict | status
+        0 |     0     1     1 |                   |   split | scrambled
+        0 |     0     0     0 |                   |       0 | CORRUPTED all=0
+        1 |     1     1     1 |     0     0     0 |       0 | IN STEP after 1 pulse
+        2 |     2     2     2 |     1     1     1 |       0 | in step
+        2 |     2     2     2 |                   |       0 | CORRUPTED 1=65535, but in step
+        3 |     0     0     0 |     2     2     2 |       1 | in step
+        4 |     1     1     1 |     0     0     0 |       2 | in step
+        4 |     1     1     1 |                   |   split | CORRUPTED 3.verdict=none 2.heard4=none
+        5 |     2     2     2 |     1     1     1 |       0 | IN STEP after 1 pulse
+        6 |     0     0     0 |     2     2     2 |       1 | in step
+        7 |     1     1     1 |     0     0     0 |       2 | in step
+        8 |     2     2     2 |     1     1     1 |       0 | in step
+        9 |     0     0     0 |     2     2     2 |       1 | in step
+
+    The healthy computers are in step.
+
+    """
+  with_tool(() => {
+    expect run_command(options) == CommandResult { stdout: expected }
+  })
+}
+
+test "a seed gives its own noise to a corruption, and its own choices to a mixed fault"
+    with scenarios {
+  options = "--faulty 2 --corrupt 4:3 --seed 7 --pulses 9"
+  expected = """
+    4 computers count from 0 to 9. #2 lies, repeats and loses messages.
+
+    pulse |    #1    #3    #4 |  to#1  to#3  to#4 | verdict | status
+        0 |     2     4     6 |                   |   split | scrambled
+        1 |     0     0     0 |     1     1     1 |    none | all reset
+        2 |     0     0     0 |     1     0  lost |    none | all reset
+        3 |     1     1     1 |  lost     0  lost |       0 | IN STEP after 3 pulses
+        4 |     2     2     2 |     1     1     1 |       0 | in step
+        4 |     2     9     2 |                   |       0 | CORRUPTED 3
+        5 |     3     0     3 |     2     9     2 |   split | #3 reset
+        6 |     4     0     4 |     5     3     2 |       2 | #3 reset
+        7 |     0     0     0 |     4     0 39326 |    none | all reset
+        8 |     0     0     0 |     2     0     0 |    none | all reset
+        9 |     1     1     1 |     4     0     0 |       0 | IN STEP after 5 pulses
+
+    The healthy computers are in step.
+
+    """
+  with_tool(() => {
+    expect run_command(options) == CommandResult { stdout: expected }
+  })
+}
