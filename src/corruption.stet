@@ -1,47 +1,45 @@
-// A corruption of memory, as the user writes it: PULSE:WHO[.PART][=VALUE].
+// A corruption of memory, as the user writes it: PULSE:WHO[.PART][=VALUE]. Unlike a selection,
+// it has no range, may be at pulse 0, and may name the faulty computer.
 import ./agreement { Word }
 import ./computer { Memory }
-import ./network { Network, index_of }
+import ./network { Network }
 import ./noise { Noise }
+import ./notation { Who }
 
-type Victim = all | one(Size)
 type Part = everything | frame | verdict | heard | heard_from(Size)
 type Value = random | word(Word) | missing
 
 pub type Corruption {
   pub readonly pulse: Size,
   pub readonly target: Text,  // All that came after the colon, for the timeline.
-  victim: Victim,
+  who: Who,
   part: Part,
   value: Value,
 } where value is not :missing or part is not :everything | :frame
 
 pub table Problem | message: LogLine {
   bad_pulse       | "it has to begin with a pulse and a colon, as in 5:all or 5:2.frame=7"
-  bad_computer    | "it names a computer that doesn't exist"
   bad_part        | "the parts of memory are frame, verdict, heard and heardN"
   bad_value       | "a value is 0 to 65535, or none"
   missing_frame   | "a frame can't be none"
 }
 
+Problem is Shown {
+  fn text(self) -> LogLine { @message }
+}
+
 pub fn parse(text: Str, computers: Int) -> Corruption {
   (pulse_text, some(target)) = text.cut(':') else fail Problem.bad_pulse
-  number = pulse_text.parse_digits(10) else fail Problem.bad_pulse
-  pulse = Size.of(number) else fail Problem.bad_pulse
+  pulse = notation.to_pulse(pulse_text) else fail Problem.bad_pulse
 
   (place, value_text) = target.cut('=')
-  (who, part_text) = place.cut('.')
-  victim: Victim = if who == "all" { :all } else { :one(parse_computer(who, computers)) }
+  (who_text, part_text) = place.cut('.')
+  who = notation.parse_who(who_text, computers)
   part: Part = if part_text is some(name) { parse_part(name, computers) } else { :everything }
   value: Value = if value_text is some(digits) { parse_value(digits) } else { :random }
   if value is :missing and part is :everything | :frame { fail Problem.missing_frame }
 
-  Corruption { pulse, target, victim, part, value }
-}
-
-fn parse_computer(text: Str, computers: Int) -> Size {
-  number = text.parse_digits(10) else fail Problem.bad_computer
-  index_of(number, computers) else fail Problem.bad_computer
+  Corruption { pulse, target, who, part, value }
 }
 
 fn parse_part(text: Str, computers: Int) -> Part {
@@ -51,20 +49,19 @@ fn parse_part(text: Str, computers: Int) -> Part {
     "heard" => :heard
     else => {
       sender = text.strip_prefix("heard") else fail Problem.bad_part
-      :heard_from(parse_computer(sender, computers))
+      :heard_from(notation.parse_computer(sender, computers))
     }
   }
 }
 
 fn parse_value(text: Str) -> Value {
   if text == "none" { return :missing }
-  number = text.parse_digits(10) else fail Problem.bad_value
-  :word(u16.of(number) else fail Problem.bad_value)
+  :word(notation.to_word(text) else fail Problem.bad_value)
 }
 
 pub fn Corruption.strike(self, edit network: Network, edit noise: Noise) {
   for index in 0..network.size() {
-    if @victim is :one(chosen) and chosen != index { continue }
+    if not @who.includes(index) { continue }
     network.corrupt(index, @overwrite(network.memories[index], edit noise))
   }
 }

@@ -85,7 +85,7 @@ fn Options.plan(self) -> Plan {
   var corruptions = List<Corruption>()
   for text in @corrupt {
     corruptions.push(corruption.parse(text, @computers) catch problem {
-      fail cli.invalid("recount", "--corrupt {text}: {problem.message}")
+      fail cli.invalid("recount", "--corrupt {text}: {problem}")
     })
   }
 

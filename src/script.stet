@@ -2,6 +2,7 @@
 import ./agreement { Message, Word }
 import ./computer { Memory }
 import ./network { Network }
+import ./notation
 import ./selection { Selection }
 
 part proofs/script
@@ -38,7 +39,7 @@ fn parse_change(part: Str?, value: Str, computers: Int) -> Change {
     "echo" => :echoes(parse_echo(value))
     else => {
       proposer = name.strip_prefix("echo") else fail Problem.bad_part
-      :echo_about(selection.parse_computer(proposer, computers), parse_echo(value))
+      :echo_about(notation.parse_computer(proposer, computers), parse_echo(value))
     }
   }
 }
@@ -50,8 +51,7 @@ fn parse_echo(text: Str) -> Word? {
 fn parse_word(text: Str) -> Word {
   if text == "none" { fail Problem.missing_frame }
   if text == "lost" { fail Problem.lost_part }
-  number = text.parse_digits(10) else fail Problem.bad_value
-  u16.of(number) else fail Problem.bad_value
+  notation.to_word(text) else fail Problem.bad_value
 }
 
 // Edits what each healthy computer is about to get from the faulty one.

@@ -46,7 +46,7 @@ spec fn is_scripted(
 
 spec fn is_for(send: Send, pulse: Int, receiver: Int) -> Bool {
   send.selection.first_pulse <= pulse <= send.selection.last_pulse
-    and (send.selection.computer else receiver) == receiver
+    and if send.selection.who is :one(chosen) { chosen == receiver }
 }
 
 // Whether the last send for this receiver and pulse is `lost`.
