@@ -15,8 +15,8 @@ pub type Fault =
 const simple_faults: List<Fault> = [:lie, :mirror, :repeat, :vanish]
 
 pub type Saboteur {
-  fault: Fault?,  // With none, the links are honest unless they're scripted.
-  noise: Noise,
+  pub readonly fault: Fault?,  // With none, the links are honest unless they're scripted.
+  pub readonly noise: Noise,
   pub readonly delivered: List<Message?>,  // What each computer last got from the faulty one.
 }
 
@@ -28,6 +28,13 @@ pub fn Saboteur.new(fault: Fault?, noise: Noise, computers: Size) -> Saboteur {
 pub fn Saboteur.forge(edit self, network: Network) {
   // Under any fault, lies are made up for a network of this very size.
   proved require @noise.computers == network.size()
+
+  // A liar gives each of its peers an echo for every computer. Only a script can take that away.
+  claim if @fault is :lie and network.faulty is some(liar) {
+    every receiver in 0..network.size() {
+      receiver == liar or (@delivered[receiver] is some(lie) and lie.echoes.size == network.size())
+    }
+  }
 
   faulty = network.faulty else return
   honest = network.memories[faulty].message()

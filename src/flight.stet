@@ -1,5 +1,6 @@
 // Runs a simulated flight, and writes its timeline as it goes.
 import random
+import ./agreement { Message }
 import ./computer { FrameCount, Memory }
 import ./corruption { Corruption }
 import ./explanation
@@ -9,6 +10,8 @@ import ./noise { Noise }
 import ./script { Send }
 import ./selection { Selection }
 import ./timeline { Layout }
+
+part proofs/flight
 
 pub const min_computers = 3     // It takes a fourth to outvote one that's faulty.
 pub const max_computers = 1000  // Memory grows with the square, so a slip could use it all up.
@@ -27,86 +30,76 @@ pub data Plan {
   explanations: List<Selection> = [],
 }
 
-fn Plan.explains(self, pulse: Int, index: Int) -> Bool {
-  @faulty != index and @explanations.any(asked => asked.covers(pulse, index))
-}
+// A flight that's under way. Its network and its saboteur stay the ones that the plan asks for.
+type Flight { plan: Plan, network: Network, saboteur: Saboteur, radiation: Noise, layout: Layout }
+  claim @network.memories.size == @plan.computers and @network.faulty == @plan.faulty
+  claim @network.frames == @plan.frames
+  claim @saboteur.noise.computers == @plan.computers and @saboteur.fault == @plan.fault
 
 pub fn fly<E>(plan: Plan, write: fn([u8]) fails E) {
-  // A row is given the very messages that were delivered on its pulse.
-  claim before Layout.pulse_row(_, _, _, shown, _) {
-    last Network.pulse(_, delivered) returned _ and delivered == shown
-  }
-
-  // Those are what the plan's sends for that row's pulse make of the fault's messages.
+  // These hold on every pulse of the flight. proofs/flight.stet spells each of them out.
+  claim before Layout.pulse_row(_, _, _, shown, _) { were_delivered(shown) }
   claim before Layout.pulse_row(_, pulse, earlier, shown, _) {
-    last Saboteur.forge(unedited, _) returned _
-      and script.is_followed(plan.sends, pulse, earlier, unedited.delivered, shown)
+    are_as_scripted(plan, pulse, earlier, shown)
   }
 
-  // An explanation is given a healthy computer's memory from each side of the pulse that has just
-  // run, and the messages that reached it then.
   claim before explanation.describe(index, had, inbox, has, frames) {
-    last Saboteur.forge(_, earlier) returned _
-      and last Network.pulse(later, delivered) returned _
-      and 0 <= index < plan.computers
-      and plan.faulty != index
-      and had == earlier.memories[index]
-      and inbox == arrivals(earlier.memories, plan.faulty, delivered[index])
-      and has == later.memories[index]
-      and frames == plan.frames
+    is_real_decision(plan, index, had, inbox, has) and frames == plan.frames
   }
 
-  // A liar gives each of its peers an echo for every computer, however many there are, unless the
-  // script loses that message.
-  claim before Network.pulse(_, delivered) {
-    last Saboteur.follow(_, _, pulse, _) returned _
-      and if plan.fault is :lie and plan.faulty is some(liar) {
-        every receiver in 0..plan.computers {
-          receiver == liar
-            or script.is_lost(plan.sends, pulse, receiver)
-            or (delivered[receiver] is some(lie) and lie.echoes.size == plan.computers)
-        }
-      }
+  claim before Network.pulse(_, delivered) { are_lies_whole(plan, delivered) }
+
+  var flight = Flight(plan)
+  write(flight.layout.heading(flight.network, plan.fault, is_scripted: not plan.sends.is_empty()))
+  write(flight.layout.start_row(flight.network))
+  schedule = plan.corruptions.group_by(due => Int(due.pulse))
+  for pulse in 0..=plan.pulses {
+    invariant identical(flight.plan, plan)
+
+    if pulse > 0 { flight.run_pulse(pulse, write) }
+    if schedule.get(pulse) is some(strikes) { flight.strike(strikes, pulse, write) }
   }
 
+  write(timeline.ending(flight.network))
+}
+
+// It starts with all memory scrambled. Radiation and lies each have a stream of random numbers, so
+// that neither shifts the other's.
+fn Flight.new(plan: Plan) -> Flight {
   var radiation = Noise(random.stream(plan.seed, 0), plan.frames, plan.computers)
   var memories = List<Memory>()
   for _ in 0..plan.computers { memories.push(radiation.memory()) }
 
-  var network = Network(plan.frames, plan.faulty, memories)
   lies = Noise(random.stream(plan.seed, 1), plan.frames, plan.computers)
-  var saboteur = Saboteur(plan.fault, lies, network.size())
+  Flight {
+    plan,
+    network: Network(plan.frames, plan.faulty, memories),
+    saboteur: Saboteur(plan.fault, lies, plan.computers),
+    radiation,
+    layout: Layout(plan.computers, plan.pulses),
+  }
+}
 
-  layout = Layout(plan.computers, plan.pulses)
-  write(layout.heading(network, plan.fault, is_scripted: not plan.sends.is_empty()))
-  write(layout.start_row(network))
-  schedule = plan.corruptions.group_by(due => Int(due.pulse))
-  for pulse in 0..=plan.pulses {
-    if pulse > 0 {
-      before = copy network
-      saboteur.forge(network)
-      prove if plan.fault is :lie and plan.faulty is some(liar) {
-        every receiver in 0..plan.computers {
-          receiver == liar
-            or (saboteur.delivered[receiver] is some(lie) and lie.echoes.size == plan.computers)
-        }
-      }
+fn Flight.run_pulse<E>(edit self, pulse: Int, write: fn([u8]) fails E) {
+  before = copy @network
+  @saboteur.forge(@network)
+  @saboteur.follow(@plan.sends, pulse, @network)
+  @network.pulse(@saboteur.delivered)
+  write(@layout.pulse_row(pulse, before, @saboteur.delivered, @network))
+  @explain(pulse, before, write)
+}
 
-      saboteur.follow(plan.sends, pulse, network)
-      network.pulse(saboteur.delivered)
-      write(layout.pulse_row(pulse, before, saboteur.delivered, network))
-      for index, memory in network.memories {
-        if not plan.explains(pulse, index) { continue }
-        inbox = before.inbox_with(saboteur.delivered[index])
-        write(explanation.describe(index, before.memories[index], inbox, memory, plan.frames))
-      }
-    }
-
-    if schedule.get(pulse) is some(strikes) {
-      for due in strikes { due.strike(edit network, edit radiation) }
-      write(layout.corruption_row(pulse, network, strikes.map(due => due.target)))
+// Explains the pulse that has just run, for each computer that the plan asks about.
+fn Flight.explain<E>(self, pulse: Int, before: Network, write: fn([u8]) fails E) {
+  for index, memory in @network.memories {
+    if @network.is_healthy(index) and @plan.explanations.any(asked => asked.covers(pulse, index)) {
+      inbox = before.inbox_with(@saboteur.delivered[index])
+      write(explanation.describe(index, before.memories[index], inbox, memory, @plan.frames))
     }
   }
+}
 
-  write(timeline.ending(network))
+fn Flight.strike<E>(edit self, strikes: [Corruption], pulse: Int, write: fn([u8]) fails E) {
+  for due in strikes { due.strike(edit @network, edit @radiation) }
+  write(@layout.corruption_row(pulse, @network, strikes.map(due => due.target)))
 }
