@@ -49,70 +49,72 @@ Options is cli.Cli {
   explain as "--explain PULSES:WHO"
 }
 
+fn refusal(message: LogLine) -> cli.Error { cli.invalid("recount", message) }
+
+// Reads each use of a repeated option, and refuses the first that has a mistake.
+fn parse_each<T, E: Shown>(option: Literal, texts: [Text], parse: fn(Str) -> T fails E) -> List<T> {
+  texts.map(text => parse(text) catch problem { fail refusal("{option} {text}: {problem}") })
+}
+
+fn refuse_if_late(option: Literal, pulse: Int, last_pulse: Int) {
+  if pulse > last_pulse { fail refusal("{option} comes after the last pulse") }
+}
+
 fn Options.faulty_index(self) -> Size? {
   number = try @faulty
-  index = network.index_of(number, @computers)
-    else fail cli.invalid("recount", "--faulty isn't one of the computers")
+  index =
+    network.index_of(number, @computers) else fail refusal("--faulty isn't one of the computers")
   if not agreement.has_enough(@computers, index) {
-    fail cli.invalid("recount", "--faulty needs at least 4 computers, since 3 can't outvote it")
+    fail refusal("--faulty needs at least 4 computers, since 3 can't outvote it")
   }
 
   index
 }
 
+fn Options.corruptions(self) -> List<Corruption> {
+  parse_each("--corrupt", @corrupt, text => corruption.parse(text, @computers))
+}
+
 fn Options.sends(self) -> List<Send> {
-  @send.map(text => {
-    faulty = @faulty_index() else fail cli.invalid("recount", "--send needs --faulty")
-    script.parse(text, @computers, faulty) catch problem {
-      fail cli.invalid("recount", "--send {text}: {problem}")
-    }
-  })
+  if @send.is_empty() { return [] }
+  faulty = @faulty_index() else fail refusal("--send needs --faulty")
+  parse_each("--send", @send, text => script.parse(text, @computers, faulty))
 }
 
-fn Options.explanations(self) -> List<Selection> {
-  faulty = @faulty_index()
-  @explain.map(text => {
-    selection.parse(text, @computers, faulty) catch problem {
-      fail cli.invalid("recount", "--explain {text}: {problem}")
-    }
-  })
+fn Options.explanations(self, faulty: Size?) -> List<Selection> {
+  parse_each("--explain", @explain, text => selection.parse(text, @computers, faulty))
 }
 
+// A faulty computer's fault is mixed by default, unless it has a script.
+fn Options.fault_or_default(self) -> Fault? {
+  if @faulty is not none and @fault is none and @send.is_empty() { :mixed } else { @fault }
+}
+
+// The order here decides which of several mistakes is reported. So --faulty can't be read first: a
+// mistake in it comes after a late corruption, unless there's a send that needs it sooner.
 fn Options.plan(self) -> Plan {
   // No flight has a faulty computer that the others can't outvote.
   claim if succeeds { result.faulty is none or result.computers >= 4 }
 
-  var corruptions = List<Corruption>()
-  for text in @corrupt {
-    corruptions.push(corruption.parse(text, @computers) catch problem {
-      fail cli.invalid("recount", "--corrupt {text}: {problem}")
-    })
-  }
-
+  corruptions = @corruptions()
   sends = @sends()
   last_corruption = corruptions.map(due => Int(due.pulse)).max() else 0
   last_send = sends.map(send => Int(send.selection.last_pulse)).max() else 0
   pulses: Int = @pulses else (max(last_corruption, last_send) + closing_pulses)
-  if pulses < last_corruption {
-    fail cli.invalid("recount", "--corrupt comes after the last pulse")
-  }
+  refuse_if_late("--corrupt", last_corruption, pulses)
+  refuse_if_late("--send", last_send, pulses)
 
-  if pulses < last_send {
-    fail cli.invalid("recount", "--send comes after the last pulse")
-  }
-
-  explanations = @explanations()
-  if explanations.any(asked => pulses < asked.last_pulse) {
-    fail cli.invalid("recount", "--explain comes after the last pulse")
-  }
+  faulty = @faulty_index()
+  explanations = @explanations(faulty)
+  for asked in explanations { refuse_if_late("--explain", asked.last_pulse, pulses) }
 
   Plan {
     computers: @computers,
     frames: @frames,
     pulses,
     seed: @seed,
-    faulty: @faulty_index(),
-    fault: if @fault is none and sends.is_empty() { :mixed } else { @fault },
+    faulty,
+    fault: @fault_or_default(),
     corruptions,
     sends,
     explanations,
@@ -123,7 +125,7 @@ fn read_options() -> Options {
   cli.read<Options>("recount", reject_repeats: true) catch e {
     // If the number doesn't even fit an Int, cli's own message leaves out the limits.
     if e.reason is :invalid and e.name == "--computers" {
-      fail cli.invalid("recount", "--computers must be {min_computers} to {max_computers}")
+      fail refusal("--computers must be {min_computers} to {max_computers}")
     }
 
     fail e

@@ -26,6 +26,11 @@ test "the default fault is mixed" with scenarios {
   })
 }
 
+test "a plan has no fault if no computer is faulty" {
+  options = Options { corrupt: [], faulty: none, fault: none, send: [], explain: [], pulses: none }
+  expect options.plan().fault is none
+}
+
 test "by default a flight ends 12 pulses after the last corruption or send" with scenarios {
   (options, last) = each(
     ("--send 3-9:1=0 --send=5:2=0", 21),
