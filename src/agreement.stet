@@ -1,5 +1,4 @@
-// One agreement on a frame number, among three or more computers. Of four or more, one may be
-// faulty.
+// One agreement on a frame number. If there are enough computers, one of them may be faulty.
 //
 // It takes two pulses. On the first, each computer proposes its frame to all. On the second, each
 // echoes the proposals that it heard, which exposes a computer that told its peers different
@@ -15,10 +14,15 @@ pub data Message {
   echoes: List<Word?>,  // Each computer's proposal from the pulse before, as the sender heard it.
 }
 
-// Whether there are enough computers to agree. Among three, a proposal needs both of the others'
-// echoes, so a faulty one could veto every verdict.
+// Three are the fewest whose majority can outvote a computer with a corrupted frame.
+pub const min_computers = 3
+
+// Among three, a proposal needs both of the others' echoes, so a faulty one could veto every
+// verdict. It takes a fourth to outvote it.
+pub const min_computers_if_faulty = 4
+
 pub fn has_enough(computers: Int, faulty: Size?) -> Bool {
-  computers >= if faulty is none { 3 } else { 4 }
+  computers >= if faulty is none { min_computers } else { min_computers_if_faulty }
 }
 
 // The word that more than half of the votes name. A missing vote counts against every word.

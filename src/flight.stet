@@ -1,6 +1,6 @@
 // Runs a simulated flight, and writes its timeline as it goes.
 import random
-import ./agreement { Message }
+import ./agreement { Message, min_computers }
 import ./computer { FrameCount, Memory }
 import ./corruption { Corruption }
 import ./explanation
@@ -13,7 +13,6 @@ import ./timeline { Layout }
 
 part proofs/flight
 
-pub const min_computers = 3     // It takes a fourth to outvote one that's faulty.
 pub const max_computers = 1000  // Memory grows with the square, so a slip could use it all up.
 
 pub type ComputerCount = Int where min_computers <= it <= max_computers

@@ -1,11 +1,11 @@
 // The command: it turns its options into a flight plan, and prints that flight's timeline.
 import cli
 import io
-import ./agreement
+import ./agreement { min_computers, min_computers_if_faulty }
 import ./computer { FrameCount }
 import ./corruption { Corruption }
 import ./faults { Fault }
-import ./flight { ComputerCount, Plan, max_computers, min_computers }
+import ./flight { ComputerCount, Plan, max_computers }
 import ./network
 import ./script { Send }
 import ./selection { Selection }
@@ -65,7 +65,8 @@ fn Options.faulty_index(self) -> Size? {
   index =
     network.index_of(number, @computers) else fail refusal("--faulty isn't one of the computers")
   if not agreement.has_enough(@computers, index) {
-    fail refusal("--faulty needs at least 4 computers, since 3 can't outvote it")
+    least = min_computers_if_faulty
+    fail refusal("--faulty needs at least {least} computers, since {@computers} can't outvote it")
   }
 
   index
@@ -93,7 +94,8 @@ fn Options.fault_or_default(self) -> Fault? {
 // The order here decides which of several mistakes is reported. So --faulty can't be read first: a
 // mistake in it comes after a late corruption, unless there's a send that needs it sooner.
 fn Options.plan(self) -> Plan {
-  // No flight has a faulty computer that the others can't outvote.
+  // No flight has a faulty computer that the others can't outvote. README.md's number is
+  // written out, so that lowering the code's can't weaken the promise.
   claim if succeeds { result.faulty is none or result.computers >= 4 }
 
   corruptions = @corruptions()

@@ -2,7 +2,7 @@
 //
 // A healthy computer's message reaches everyone on the same pulse. What the faulty computer's links
 // deliver is up to the caller.
-import ./agreement { Message, Word, has_enough }
+import ./agreement { Message, Word, has_enough, min_computers }
 import ./computer { FrameCount, Memory }
 
 part proofs/pulse, proofs/recovery

@@ -1,7 +1,8 @@
 // What one pulse does to the healthy computers, whatever the faulty one sends.
 part of network
 
-// The index of one healthy computer, for the others to be compared with.
+// The index of one healthy computer, for the others to be compared with. The functions that use
+// it, here and in recovery.stet, ask for `min_computers` so that there is such a computer.
 spec fn witness(faulty: Size?) -> Int {
   if faulty == 0 { 1 } else { 0 }
 }
@@ -12,7 +13,7 @@ spec fn heard_from(memory: Memory, sender: Int) -> Word? {
 
 // The healthy computers have the same record of what each of them proposed.
 spec fn have_heard_alike(memories: [Memory], faulty: Size?) -> Bool {
-  require memories.size >= 3
+  require memories.size >= min_computers
 
   every index in 0..memories.size {
     every sender in 0..memories.size {
@@ -25,14 +26,14 @@ spec fn have_heard_alike(memories: [Memory], faulty: Size?) -> Bool {
 
 // That shared record, which the next verdict is about.
 spec fn proposed(memories: [Memory], faulty: Size?) -> [Word?] {
-  require memories.size >= 3
+  require memories.size >= min_computers
 
   range_list(0, memories.size).map(sender => heard_from(memories[witness(faulty)], sender))
 }
 
 // Whether the faulty computer could bring it about that the next verdict is this frame.
 spec fn could_win(memories: [Memory], faulty: Size?, frame: Word) -> Bool {
-  require memories.size >= 3
+  require memories.size >= min_computers
 
   agreement.has_support(proposed(memories, faulty), faulty, frame)
 }
@@ -55,7 +56,7 @@ spec fn have_frame(memories: [Memory], faulty: Size?, frame: Word) -> Bool {
 }
 
 spec fn are_in_step(memories: [Memory], faulty: Size?, frames: FrameCount) -> Bool {
-  require memories.size >= 3
+  require memories.size >= min_computers
 
   heard_from(memories[witness(faulty)], witness(faulty)) is some(last_frame)
     and last_frame < frames
@@ -68,7 +69,7 @@ spec fn are_in_step(memories: [Memory], faulty: Size?, frames: FrameCount) -> Bo
 
 // All that the other proofs need to know about a pulse. It doesn't mention the forged messages.
 spec fn is_pulse(before: [Memory], after: [Memory], faulty: Size?, frames: FrameCount) -> Bool {
-  3 <= before.size
+  before.size >= min_computers
     and after.size == before.size
     and (every index in 0..before.size {
       faulty == index

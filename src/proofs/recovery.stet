@@ -13,7 +13,7 @@
 part of network
 
 spec fn has_progressed(memories: [Memory], faulty: Size?, frames: FrameCount, pulses: Int) -> Bool {
-  require memories.size >= 3
+  require memories.size >= min_computers
 
   first = memories[witness(faulty)]
   left = 7 + memories.size % 2 - pulses  // The most that this recovery can still take.
@@ -54,7 +54,7 @@ spec fn are_wrap_proposers_past_zero(
   faulty: Size?,
   frames: FrameCount,
 ) -> Bool {
-  require memories.size >= 3
+  require memories.size >= min_computers
 
   first = memories[witness(faulty)]
   every index, memory in memories {
@@ -68,7 +68,7 @@ spec fn are_wrap_proposers_past_zero(
 // The next verdict either resets the healthy computers or carries their count on. It can't be a 0
 // that they'd accept though it doesn't fit, unless they're at frame 1, where it does.
 spec fn is_on_course(memories: [Memory], faulty: Size?, frames: FrameCount) -> Bool {
-  require memories.size >= 3
+  require memories.size >= min_computers
 
   first = memories[witness(faulty)]
   first.frame == 0
