@@ -20,12 +20,15 @@ fn Layout.cells(self, texts: [Text]) -> Text {
 }
 
 fn healthy(network: Network) -> List<Int> {
-  List.filled_by(network.size(), index => index).filter(index => network.is_healthy(index))
+  var indexes = List.filled_by(network.size(), index => Int(index))
+  indexes.retain(index => network.is_healthy(index))
+  indexes
 }
 
 pub fn name(index: Int) -> Text { "#{index + 1}" }
 
 // `sent` is the column of what the faulty computer proposed to each of the others, if there is one.
+// It's as wide as `frames`, since both have a cell for each healthy computer.
 fn Layout.line(
   self,
   network: Network,
@@ -35,8 +38,7 @@ fn Layout.line(
   verdict: Str,
   status: Str,
 ) -> Text {
-  width = @cell_width * healthy(network).size
-  sent_column = if network.faulty is none { "" } else { "{sent.pad_start(width)} |" }
+  sent_column = if network.faulty is none { "" } else { "{sent.pad_start(frames.size)} |" }
   "{pulse.pad_start(@pulse_width)} |{frames} |{sent_column} {verdict.pad_start(7)} | {status}\n"
 }
 
