@@ -21,11 +21,7 @@ Corruptions:
 
 - A computer's program, the number of frames and the wiring that tells it who sent a message are
   fixed, and can't be corrupted.
-- A corrupted computer still follows the rules, so it counts as healthy. Corrupting it starts a new
-  recovery, in which the other computers may reset too.
-- Corruptions of the same pulse strike in the order that they're written, and share a row. Those of
-  pulse 0 come after the opening scramble. One that's after `--pulses` is refused.
-- A frame can't be `none`, but it can be a number beyond the last frame.
+- Corruptions of the same pulse strike in the order that they're written, and share a row.
 
 The faulty computer:
 
