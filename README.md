@@ -149,9 +149,9 @@ attack above shows why computer 3 resets alone:
               most           0  none  none     0
             There is no verdict, so it resets to 0.
 
-The first line gives its frame and verdict before the pulse. Each sender's line has the proposal and the echoes
-that arrived, and `most` is what most of the others echo about each computer. A missing echo,
-majority or verdict is `none`. The last line is the step that it took, by the rules above.
+The first line gives its frame and verdict before the pulse. Each sender's line has the proposal and
+the echoes that arrived, and `most` is what most of the others echo about each computer. A missing
+echo, majority or verdict is `none`. The last line is the step that it took, by the rules above.
 
 ## Three computers
 Three computers follow the same rules as four or more, and recover from any corruption. A proposal
