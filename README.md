@@ -76,7 +76,7 @@ given twice, even with the same value.
 | `--send PULSES:WHO[.PART]=VALUE` | It scripts the faulty computer's messages, as described below, and needs `--faulty`. |
 | `--explain PULSES:WHO` | It shows why a computer decided as it did, as described below. |
 
-A pulse takes time in proportion to the cube of the number of computers. For 1,000 that's about 6 to
+A pulse takes time in proportion to the cube of the number of computers. For 1,000 that's about 5 to
 9 seconds, depending on the machine.
 
 The program exits with 0 when it has printed a timeline, with 1 if that couldn't be written, and
